@@ -1,0 +1,54 @@
+// What a history is made of: the inputs that reached a run, and the decisions that it made.
+//
+// Users keep these as JSON for as long as their runs last, so the names here can't change.
+
+import json { Json }
+
+// Separates the parts of a key's text. A run's own id can't contain it, so no two keys read alike.
+internal const key_separator = "~"
+
+// Names one task of one run. A run numbers its tasks from 0, in the order that it starts them, so a
+// task has the same key in every replay.
+pub data Key is Json { run: Text, task: Size }
+
+// The key as one string, such as "order-7~2", for a service that takes an idempotency key.
+pub fn Key.id(self) -> Text { "{@run}{key_separator}{@task}" }
+
+// How a task or a run ended.
+pub type Outcome<Result> = done(Result)
+pub Outcome<Result: Json> is Json
+
+// Something that the host tells a run. Giving a run the same input again is harmless.
+pub type Input<Step, Result, Signal> =
+  | start(id: Text, step: Step)
+  | ended(key: Key, outcome: Outcome<Result>)
+  | signal(id: Text, signal: Signal)  // The sender chooses an id that's new to this run.
+
+// In a line like this one, the name Signal would mean std's port.
+pub Input<Step: Json, Result: Json, Sent: Json> is Json
+
+// What a workflow stopped for. The first of these to happen wakes it.
+pub data Wait { tasks: List<Size> }
+
+// What ended a wait.
+pub type Waker = task(Size)
+
+// Something that a workflow did. A replay has to do the same things, in the same order.
+pub type Decision<Step, Result> =
+  | start_step(task: Size, step: Step)
+  | wait(Wait)
+  | wake(Waker)
+  | finish(Outcome<Result>)
+
+pub type Fact<Step, Result, Signal> =
+  | received(Input<Step, Result, Signal>)
+  | decided(Decision<Step, Result>)
+
+// One entry of a history. Positions count from 0 with no gaps, and times never go back.
+pub data Event<Step, Result, Signal> {
+  position: Size,
+  at: Moment,
+  fact: Fact<Step, Result, Signal>,
+}
+
+pub Event<Step: Json, Result: Json, Sent: Json> is Json

@@ -1,0 +1,135 @@
+// A run's events, checked and indexed. Stored events and new ones come in by the same door, so
+// whatever is written can be loaded again.
+
+import ./events { Decision, Event, Fact, Input, Key, Outcome, Wait, Waker, key_separator }
+
+// Why an event can't come next in a history.
+pub table Flaw    | reason: Str {
+  out_of_order    | "its position or its time is out of order"
+  not_a_start     | "a history has to begin with a start"
+  reserved_id     | "a run's id can't contain ~"
+  already_started | "the run has already been started in another way"
+  unknown_task    | "it names a task that this run hasn't started"
+  repeated        | "it repeats an earlier event"
+  impossible      | "no workflow could have decided that there"
+}
+
+// The stored events aren't ones that this package wrote, whole and in order.
+pub data DamagedHistory { position: Size, flaw: Flaw }
+
+DamagedHistory is Shown {
+  fn text(self) -> Text {
+    "the history is damaged at event {@position}: {@flaw.reason}"
+  }
+}
+
+// The positions of the events that are about one task.
+internal data TaskEvents { started: Size, ended: Size? = none }
+
+internal type History<Step: Owned + Copy, Result: Owned + Copy, Signal: Owned + Copy> {
+  internal readonly events: List<Event<Step, Result, Signal>>,
+  internal readonly id: Text,
+  internal readonly step: Step,  // What the run was started to do.
+  internal readonly tasks: List<TaskEvents> = [],
+  signal_ids: Set<Text> = Set(),
+  internal readonly open_wait: Wait? = none,
+  internal readonly finished: Size? = none,
+}
+
+internal fn History.begin(
+  start: Input<Step, Result, Signal>,
+  at: Moment,
+) -> History<Step, Result, Signal> fails Flaw {
+  :start(id, step) = start else fail :not_a_start
+  if id.contains(key_separator) { fail :reserved_id }
+  History { events: [Event { position: 0, at, fact: :received(start) }], id, step }
+}
+
+internal fn History.load(stored: [Event<Step, Result, Signal>]) -> History<Step, Result, Signal>
+    fails DamagedHistory {
+  [Event { position: 0, at, fact: :received(start) }, ..] = stored
+    else fail DamagedHistory { position: 0, flaw: :not_a_start }
+
+  var history = History.begin(start, at) catch flaw { fail DamagedHistory { position: 0, flaw } }
+  history.events.reserve(stored.size)
+  for position in 1..stored.size {
+    history.append(stored[position]) catch flaw { fail DamagedHistory { position, flaw } }
+  }
+
+  history
+}
+
+// Adds a new event. If the clock has gone back, the event gets the time of the one before it.
+internal fn History.record(edit self, take fact: Fact<Step, Result, Signal>, now: Moment)
+    fails Flaw {
+  @append(Event { position: @events.size, at: max(now, @latest_time()), fact })
+}
+
+fn History.append(edit self, take event: Event<Step, Result, Signal>) fails Flaw {
+  position = @events.size
+  if event.position != position or event.at < @latest_time() { fail :out_of_order }
+  match event.fact {
+    :received(input) => @check_input(input)
+    :decided(decision) => @check_decision(decision)
+  }
+
+  match event.fact {
+    :received(:start(_, _)) => never  // Only the first event is a start.
+    :received(:ended(key, _)) => @tasks[key.task].ended = position
+    :received(:signal(id, _)) => @signal_ids.add(id)
+    :decided(:start_step(_, _)) => @tasks.push(TaskEvents { started: position })
+    :decided(:wait(wait)) => @open_wait = wait
+    :decided(:wake(_)) => @open_wait = none
+    :decided(:finish(_)) => @finished = position
+  }
+
+  @events.push(event)
+}
+
+fn History.check_input(self, input: Input<Step, Result, Signal>) fails Flaw {
+  match input {
+    :start(_, _) => fail :already_started
+    :ended(key, _) => {
+      if key.run != @id or key.task >= @tasks.size { fail :unknown_task }
+      if @tasks[key.task].ended is not none { fail :repeated }
+    }
+    :signal(id, _) => if @signal_ids.has(id) { fail :repeated }
+  }
+}
+
+fn History.check_decision(self, decision: Decision<Step, Result>) fails Flaw {
+  // A workflow that's waiting can only wake, and one that has finished can do nothing.
+  if @finished is not none or (@open_wait is not none and decision is not :wake(_)) {
+    fail :impossible
+  }
+
+  match decision {
+    :start_step(task, _) => if task != @tasks.size { fail :out_of_order }
+    :wait(wait) => if wait.tasks.any(task => task >= @tasks.size) { fail :unknown_task }
+    :wake(waker) => if not @can_wake(waker) { fail :impossible }
+    :finish(_) => {}
+  }
+}
+
+fn History.can_wake(self, waker: Waker) -> Bool {
+  wait = @open_wait else return false
+  match waker {
+    :task(task) => wait.tasks.has(task) and @tasks[task].ended is not none
+  }
+}
+
+internal fn History.latest_time(self) -> Moment { @events[@events.size - 1].at }
+
+internal fn History.key(self, task: Size) -> Key { Key { run: @id, task } }
+
+// How a task ended, if it has.
+internal fn History.task_outcome(self, task: Size) -> Outcome<Result>? {
+  :received(:ended(_, outcome)) = @events[try @tasks[task].ended].fact else never
+  outcome
+}
+
+// How the run ended, if it has.
+internal fn History.outcome(self) -> Outcome<Result>? {
+  :decided(:finish(outcome)) = @events[try @finished].fact else never
+  outcome
+}
