@@ -40,6 +40,8 @@ pub type Decision<Step, Result> =
   | wake(Waker)
   | finish(Outcome<Result>)
 
+pub Decision<Step: Json, Result: Json> is Json
+
 pub type Fact<Step, Result, Signal> =
   | received(Input<Step, Result, Signal>)
   | decided(Decision<Step, Result>)
@@ -52,3 +54,9 @@ pub data Event<Step, Result, Signal> {
 }
 
 pub Event<Step: Json, Result: Json, Sent: Json> is Json
+
+// A value that holds a NaN, or a field that JSON skips, doesn't equal its own stored copy. So two
+// values also count as the same if they're stored alike.
+internal fn is_same<T: Equal + Json>(a: T, b: T) -> Bool {
+  a == b or json.encode(a) == json.encode(b)
+}

@@ -1,7 +1,8 @@
 // A run's events, checked and indexed. Stored events and new ones come in by the same door, so
 // whatever is written can be loaded again.
 
-import ./events { Decision, Event, Fact, Input, Key, Outcome, Wait, Waker, key_separator }
+import json { Json }
+import ./events { Decision, Event, Fact, Input, Key, Outcome, Wait, Waker, is_same, key_separator }
 
 // Why an event can't come next in a history.
 pub table Flaw    | reason: Str {
@@ -90,7 +91,7 @@ fn History.check_input(self, input: Input<Step, Result, Signal>) fails Flaw {
   match input {
     :start(_, _) => fail :already_started
     :ended(key, _) => {
-      if key.run != @id or key.task >= @tasks.size { fail :unknown_task }
+      if not @has_task(key) { fail :unknown_task }
       if @tasks[key.task].ended is not none { fail :repeated }
     }
     :signal(id, _) => if @signal_ids.has(id) { fail :repeated }
@@ -116,6 +117,26 @@ fn History.can_wake(self, waker: Waker) -> Bool {
   match waker {
     :task(task) => wait.tasks.has(task) and @tasks[task].ended is not none
   }
+}
+
+// Whether an input is a second delivery. A step that ran twice may give two results, and the first
+// one stands.
+internal fn History.has_received<Step: Owned + Copy + Equal + Json, Result: Owned + Copy, Signal: Owned + Copy>(
+  self,
+  input: Input<Step, Result, Signal>,
+) -> Bool {
+  match input {
+    :start(id, step) => id == @id and is_same(step, @step)
+    :ended(key, _) => @has_task(key) and @tasks[key.task].ended is not none
+    :signal(id, _) => @signal_ids.has(id)
+  }
+}
+
+fn History.has_task(self, key: Key) -> Bool { key.run == @id and key.task < @tasks.size }
+
+internal fn History.decision_at(self, position: Size) -> Decision<Step, Result> {
+  :decided(decision) = @events[position].fact else panic("that event isn't a decision")
+  decision
 }
 
 internal fn History.latest_time(self) -> Moment { @events[@events.size - 1].at }

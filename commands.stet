@@ -1,0 +1,28 @@
+// Works out what the host has to do. Commands come from the history alone, and never straight from
+// a workflow's code.
+
+import json { Json }
+import ./events { Key }
+import ./history { History }
+
+pub type Command<Step, Result, Signal> =
+  // Carry out the step, and give `key.run` the input `:ended(key, outcome)`. It may have run
+  // already, just before a crash, and then it had the same key.
+  | run_step(key: Key, step: Step)
+
+pub Command<Step: Json, Result: Json, Sent: Json> is Json
+
+// The commands that the events from position `since` on call for, and that are still needed.
+internal fn commands_since<Step: Owned + Copy, Result: Owned + Copy, Signal: Owned + Copy>(
+  history: History<Step, Result, Signal>,
+  since: Size,
+) -> List<Command<Step, Result, Signal>> {
+  var commands = List<Command<Step, Result, Signal>>()
+  for number, task in history.tasks {
+    if task.ended is not none or task.started < since { continue }
+    :decided(:start_step(_, step)) = history.events[task.started].fact else never
+    commands.push(:run_step(history.key(number), step))
+  }
+
+  commands
+}

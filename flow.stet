@@ -1,0 +1,152 @@
+// What a workflow calls. Each call is checked against the next decision in the history, or recorded
+// as a new one if there are none left.
+
+import json { Json }
+import ./events { Decision, Key, Outcome, Wait, Waker, is_same }
+import ./history { History }
+
+// How a call leaves a workflow that can't go on yet. Let it pass. Catching it gains nothing, since
+// every later call fails with it too, and what the workflow returns is ignored.
+pub type Suspended {}
+
+// What the code did, where the history has something else.
+pub type Departure<Step, Result> = decided(Decision<Step, Result>)
+
+// The first place where a workflow's code departs from a run's history.
+pub data Mismatch<Step, Result> {
+  position: Size,
+  recorded: Decision<Step, Result>,
+  instead: Departure<Step, Result>,
+}
+
+Mismatch<Step: Json, Result: Json> is Shown {
+  fn text(self) -> Text {
+    instead = match @instead {
+      :decided(decision) => "asks for {json.encode(decision)}"
+    }
+
+    "event {@position} of the history is {json.encode(@recorded)}, but the code {instead}"
+  }
+}
+
+// A step that a workflow has started.
+pub type Task { number: Size }
+Task is Equal
+
+// It's unique so that a workflow can't copy it, and go back to an earlier state.
+pub unique type Flow<Step: Owned + Copy + Equal + Json, Result: Owned + Copy + Equal + Json, Signal: Owned + Copy> {
+  // When the run started or last woke. It's the same in every replay.
+  pub readonly now: Moment,
+
+  history: History<Step, Result, Signal>,
+  clock: Moment,     // The host's time, for new events.
+  cursor: Size = 0,  // Every decision before this position has been made again.
+  task_count: Size = 0,
+  is_suspended: Bool = false,
+  mismatch: Mismatch<Step, Result>? = none,
+}
+
+// Runs a workflow as far as it can go, and returns the history with any new decisions.
+internal fn replay<Step: Owned + Copy + Equal + Json, Result: Owned + Copy + Equal + Json, Signal: Owned + Copy, E>(
+  take history: History<Step, Result, Signal>,
+  clock: Moment,
+  workflow: pure fn(
+    edit Flow<Step, Result, Signal>,
+    Step,
+  ) -> Result fails Suspended | E uses nothing,
+) -> History<Step, Result, Signal> fails Mismatch<Step, Result> | E {
+  step = copy history.step
+  var flow = Flow { now: history.events[0].at, history, clock }
+  {
+    result = workflow(edit flow, step)
+    flow.decide(:finish(:done(result)))
+  } catch problem {
+    match problem {
+      Suspended(_) => {}
+
+      // A workflow that turns Suspended into a failure of its own is still just suspended.
+      else => if not flow.is_suspended { fail problem }
+    }
+  }
+
+  if flow.mismatch is some(mismatch) { fail mismatch }
+  take flow.history
+}
+
+// The run's id.
+pub fn Flow.id(self) -> Str { @history.id }
+
+pub fn Flow.key(self, task: Task) -> Key { @history.key(task.number) }
+
+// Runs a step, and returns its result.
+pub fn Flow.step(edit self, take step: Step) -> Result fails Suspended { @wait(@start_step(step)) }
+
+// Starts a step, and carries on without waiting for it.
+pub fn Flow.start_step(edit self, take step: Step) -> Task fails Suspended {
+  task = Task { number: @task_count }
+  @decide(:start_step(task.number, step))
+  @task_count += 1
+  task
+}
+
+// Waits for a task's result.
+pub fn Flow.wait(edit self, task: Task) -> Result fails Suspended {
+  _ = @wait_for(Wait { tasks: [task.number] })
+  :done(result) = @history.task_outcome(task.number) else never
+  result
+}
+
+// Waits for all of the tasks, and returns their results in the same order.
+pub fn Flow.all(edit self, tasks: [Task]) -> List<Result> fails Suspended {
+  tasks.map(task => @wait(task))
+}
+
+// Every wait comes here. What woke it is recorded, so a replay doesn't choose again.
+fn Flow.wait_for(edit self, wait: Wait) -> Waker fails Suspended {
+  @decide(:wait(wait))
+  if @next_decision() is none {
+    task = wait.tasks.first_where(task => @history.tasks[task].ended is not none) else @suspend()
+    @record(:wake(:task(task)))
+  }
+
+  event = @history.events[@cursor]
+  :decided(:wake(waker)) = event.fact else never  // A history has nothing else after a wait.
+  @now = event.at
+  @cursor += 1
+  waker
+}
+
+fn Flow.decide(edit self, take decision: Decision<Step, Result>) fails Suspended {
+  if @is_suspended { fail Suspended {} }
+  match @next_decision() {
+    some(position) => if not is_same(@history.decision_at(position), decision) {
+      @depart(:decided(decision))
+    }
+    none => @record(decision)
+  }
+
+  @cursor += 1
+}
+
+// Moves the cursor to the next recorded decision, if any is left.
+fn Flow.next_decision(edit self) -> Size? {
+  while (try @history.events.get(@cursor)).fact is :received(_) { @cursor += 1 }
+  @cursor
+}
+
+fn Flow.record(edit self, take decision: Decision<Step, Result>) {
+  @history.record(:decided(decision), @clock) catch flaw {
+    panic("a workflow's decision can't be recorded: {flaw.reason}")
+  }
+}
+
+// Reports the decision at the cursor as the mismatch.
+fn Flow.depart(edit self, take instead: Departure<Step, Result>) -> never fails Suspended {
+  @mismatch = Mismatch { position: @cursor, recorded: @history.decision_at(@cursor), instead }
+  @suspend()
+}
+
+fn Flow.suspend(edit self) -> never fails Suspended {
+  @is_suspended = true
+  fail Suspended {}
+}

@@ -1,0 +1,27 @@
+// One run, whose steps, results and signals are all texts, for the tests to drive by hand.
+
+import durable
+import json
+
+pub type Flow = durable.Flow<Text, Text, Text>
+pub type Input = durable.Input<Text, Text, Text>
+pub type Event = durable.Event<Text, Text, Text>
+pub type Mismatch = durable.Mismatch<Text, Text>
+pub type Turn = durable.Turn<Text, Text, Text>
+
+pub data Run { history: List<Event> = [], now: Moment = Moment.epoch() }
+
+// Advances the run, and stores its events by way of JSON, as a host would.
+pub fn Run.give<E>(
+  edit self,
+  inputs: [Input],
+  workflow: pure fn(edit Flow, Text) -> Text fails durable.Suspended | E uses nothing,
+) -> ignorable Turn {
+  turn = durable.advance(@history, inputs, @now, workflow)
+  @history.append(json.decode<List<Event>>(json.encode(turn.events)))
+  turn
+}
+
+pub fn start() -> Input { :start("run", "cake") }
+pub fn key(task: Size) -> durable.Key { durable.Key { run: "run", task } }
+pub fn done(task: Size, result: Str) -> Input { :ended(key(task), :done(result)) }
