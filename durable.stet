@@ -76,11 +76,30 @@ pub fn advance<Step: Owned + Copy + Equal + Json, Result: Owned + Copy + Equal +
   }
 
   run = replay(run, now, workflow)
-  Turn {
-    events: copy run.events[stored.size..],
-    commands: commands_since(run, stored.size),
-    outcome: run.outcome(),
-  }
+  Turn.of(run, stored.size, commands_since(run, stored.size))
+}
+
+// Picks a run up after a crash, or whenever its commands may have been lost. It's like `advance`
+// with no inputs, but it returns every command that's still needed, and not just the new ones.
+pub fn resume<Step: Owned + Copy + Equal + Json, Result: Owned + Copy + Equal + Json, Signal: Owned + Copy, E>(
+  stored: [Event<Step, Result, Signal>],
+  now: Moment,
+  workflow: pure fn(
+    edit Flow<Step, Result, Signal>,
+    Step,
+  ) -> Result fails Suspended | E uses nothing,
+) -> Turn<Step, Result, Signal> fails Mismatch<Step, Result> | DamagedHistory | NotStarted | E {
+  if stored.is_empty() { fail NotStarted {} }
+  run = replay(History.load(stored), now, workflow)
+  Turn.of(run, stored.size, commands_since(run, 0))
+}
+
+fn Turn.of<Step: Owned + Copy, Result: Owned + Copy, Signal: Owned + Copy>(
+  run: History<Step, Result, Signal>,
+  stored_count: Size,
+  take needed: List<Command<Step, Result, Signal>>,
+) -> Turn<Step, Result, Signal> {
+  Turn { events: copy run.events[stored_count..], commands: needed, outcome: run.outcome() }
 }
 
 fn open<Step: Owned + Copy, Result: Owned + Copy, Signal: Owned + Copy>(

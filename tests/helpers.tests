@@ -22,6 +22,15 @@ pub fn Run.give<E>(
   turn
 }
 
+pub fn Run.resume<E>(
+  edit self,
+  workflow: pure fn(edit Flow, Text) -> Text fails durable.Suspended | E uses nothing,
+) -> ignorable Turn {
+  turn = durable.resume(@history, @now, workflow)
+  @history.append(json.decode<List<Event>>(json.encode(turn.events)))
+  turn
+}
+
 pub fn start() -> Input { :start("run", "cake") }
 pub fn key(task: Size) -> durable.Key { durable.Key { run: "run", task } }
 pub fn done(task: Size, result: Str) -> Input { :ended(key(task), :done(result)) }

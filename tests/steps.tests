@@ -113,3 +113,23 @@ test "a NaN in a step matches its stored copy" {
   expect durable.advance(stored, [:ended(key(0), :done(1.5))], Moment.epoch(), echo).outcome
     == :done(1.5)
 }
+
+test "resuming issues just the steps that have no result, under the same keys" {
+  var run = Run {}
+  expect run.resume(mix_two) fails NotStarted {}
+  run.give([start()], mix_two)
+  run.give([done(0, "a")], mix_two)
+  turn = run.resume(mix_two)
+  expect turn.events.is_empty() and turn.commands == [:run_step(key(1), "flour")]
+  expect run.resume(bake) fails Mismatch { position: 1, .. }
+}
+
+test "resuming writes the rest of a write that was cut short" {
+  var run = Run {}
+  run.give([start()], bake)
+  first_new = run.history.size
+  run.give([done(0, "batter")], bake)
+  var torn = Run { history: copy run.history[..each(first_new + 1..=run.history.size)] }
+  expect torn.resume(bake).commands == [:run_step(key(1), "bake batter")]
+  expect torn.history == run.history
+}
