@@ -10,6 +10,10 @@ pub type Command<Step, Result, Signal> =
   // already, just before a crash, and then it had the same key.
   | run_step(key: Key, step: Step)
 
+  // Call `advance` again at this time, with no inputs. It replaces the run's earlier `wake_at`, and
+  // a call that's early or isn't needed is harmless.
+  | wake_at(Moment)
+
 pub Command<Step: Json, Result: Json, Sent: Json> is Json
 
 // The commands that the events from position `since` on call for, and that are still needed.
@@ -24,5 +28,7 @@ internal fn commands_since<Step: Owned + Copy, Result: Owned + Copy, Signal: Own
     commands.push(:run_step(history.key(number), step))
   }
 
+  // This is repeated in every turn, so that a timer that goes off too early is set again.
+  if history.open_wait is some(wait) and wait.deadline is some(due) { commands.push(:wake_at(due)) }
   commands
 }

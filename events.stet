@@ -28,10 +28,10 @@ pub type Input<Step, Result, Signal> =
 pub Input<Step: Json, Result: Json, Sent: Json> is Json
 
 // What a workflow stopped for. The first of these to happen wakes it.
-pub data Wait { tasks: List<Size> }
+pub data Wait { tasks: List<Size> = [], deadline: Moment? = none }
 
 // What ended a wait.
-pub type Waker = task(Size)
+pub type Waker = task(Size) | deadline
 
 // Something that a workflow did. A replay has to do the same things, in the same order.
 pub type Decision<Step, Result> =

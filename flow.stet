@@ -101,12 +101,18 @@ pub fn Flow.all(edit self, tasks: [Task]) -> List<Result> fails Suspended {
   tasks.map(task => @wait(task))
 }
 
+pub fn Flow.sleep(edit self, duration: Duration) fails Suspended { @sleep_until(@now + duration) }
+
+// Afterward, `now` is when the run really woke, which is later if the host was down.
+pub fn Flow.sleep_until(edit self, deadline: Moment) fails Suspended {
+  _ = @wait_for(Wait { deadline })
+}
+
 // Every wait comes here. What woke it is recorded, so a replay doesn't choose again.
 fn Flow.wait_for(edit self, wait: Wait) -> Waker fails Suspended {
   @decide(:wait(wait))
   if @next_decision() is none {
-    task = wait.tasks.first_where(task => @history.tasks[task].ended is not none) else @suspend()
-    @record(:wake(:task(task)))
+    @record(:wake(@history.waker_for(wait, @clock) else @suspend()))
   }
 
   event = @history.events[@cursor]

@@ -3,6 +3,7 @@
 
 import json { Json }
 import ./events { Decision, Event, Fact, Input, Key, Outcome, Wait, Waker, is_same, key_separator }
+import ./race { Arrival, first_waker }
 
 // Why an event can't come next in a history.
 pub table Flaw    | reason: Str {
@@ -71,7 +72,7 @@ fn History.append(edit self, take event: Event<Step, Result, Signal>) fails Flaw
   if event.position != position or event.at < @latest_time() { fail :out_of_order }
   match event.fact {
     :received(input) => @check_input(input)
-    :decided(decision) => @check_decision(decision)
+    :decided(decision) => @check_decision(decision, event.at)
   }
 
   match event.fact {
@@ -98,7 +99,7 @@ fn History.check_input(self, input: Input<Step, Result, Signal>) fails Flaw {
   }
 }
 
-fn History.check_decision(self, decision: Decision<Step, Result>) fails Flaw {
+fn History.check_decision(self, decision: Decision<Step, Result>, at: Moment) fails Flaw {
   // A workflow that's waiting can only wake, and one that has finished can do nothing.
   if @finished is not none or (@open_wait is not none and decision is not :wake(_)) {
     fail :impossible
@@ -107,15 +108,16 @@ fn History.check_decision(self, decision: Decision<Step, Result>) fails Flaw {
   match decision {
     :start_step(task, _) => if task != @tasks.size { fail :out_of_order }
     :wait(wait) => if wait.tasks.any(task => task >= @tasks.size) { fail :unknown_task }
-    :wake(waker) => if not @can_wake(waker) { fail :impossible }
+    :wake(waker) => if not @can_wake(waker, at) { fail :impossible }
     :finish(_) => {}
   }
 }
 
-fn History.can_wake(self, waker: Waker) -> Bool {
+fn History.can_wake(self, waker: Waker, at: Moment) -> Bool {
   wait = @open_wait else return false
   match waker {
     :task(task) => wait.tasks.has(task) and @tasks[task].ended is not none
+    :deadline => wait.deadline is some(due) and due <= at
   }
 }
 
@@ -137,6 +139,20 @@ fn History.has_task(self, key: Key) -> Bool { key.run == @id and key.task < @tas
 internal fn History.decision_at(self, position: Size) -> Decision<Step, Result> {
   :decided(decision) = @events[position].fact else panic("that event isn't a decision")
   decision
+}
+
+// What ends a wait, if anything has happened yet that does.
+internal fn History.waker_for(self, wait: Wait, now: Moment) -> Waker? {
+  var arrivals = List<Arrival>()
+  for task in wait.tasks {
+    if @tasks[task].ended is some(position) { arrivals.push(@arrival(position, :task(task))) }
+  }
+
+  first_waker(arrivals, wait.deadline, max(now, @latest_time()))
+}
+
+fn History.arrival(self, position: Size, waker: Waker) -> Arrival {
+  Arrival { position, at: @events[position].at, waker }
 }
 
 internal fn History.latest_time(self) -> Moment { @events[@events.size - 1].at }
