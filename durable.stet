@@ -54,6 +54,10 @@ pub data Turn<Step, Result, Signal> {
   events: List<Event<Step, Result, Signal>>,
   commands: List<Command<Step, Result, Signal>>,
   outcome: Outcome<Result>?,  // It's none until the workflow has finished.
+
+  // Once the workflow has finished, the signals that it never took, each after its id. They may
+  // need an answer, as a payment does that comes after its order has expired.
+  unread_signals: List<(Text, Signal)>,
 }
 
 // Gives a run its inputs, and runs its workflow until that needs something that hasn't happened. A
@@ -99,7 +103,12 @@ fn Turn.of<Step: Owned + Copy, Result: Owned + Copy, Signal: Owned + Copy>(
   stored_count: Size,
   take needed: List<Command<Step, Result, Signal>>,
 ) -> Turn<Step, Result, Signal> {
-  Turn { events: copy run.events[stored_count..], commands: needed, outcome: run.outcome() }
+  Turn {
+    events: copy run.events[stored_count..],
+    commands: needed,
+    outcome: run.outcome(),
+    unread_signals: if run.finished is none { [] } else { run.unread_signals() },
+  }
 }
 
 fn open<Step: Owned + Copy, Result: Owned + Copy, Signal: Owned + Copy>(

@@ -31,7 +31,7 @@ pub Input<Step: Json, Result: Json, Sent: Json> is Json
 pub data Wait { tasks: List<Size> = [], deadline: Moment? = none }
 
 // What ended a wait.
-pub type Waker = task(Size) | deadline
+pub type Waker = task(Size) | signal(position: Size) | deadline
 
 // Something that a workflow did. A replay has to do the same things, in the same order.
 pub type Decision<Step, Result> =

@@ -10,7 +10,9 @@ import ./history { History }
 pub type Suspended {}
 
 // What the code did, where the history has something else.
-pub type Departure<Step, Result> = decided(Decision<Step, Result>)
+pub type Departure<Step, Result> =
+  | decided(Decision<Step, Result>)
+  | refused_signal  // A wait doesn't accept the signal that woke it.
 
 // The first place where a workflow's code departs from a run's history.
 pub data Mismatch<Step, Result> {
@@ -23,6 +25,7 @@ Mismatch<Step: Json, Result: Json> is Shown {
   fn text(self) -> Text {
     instead = match @instead {
       :decided(decision) => "asks for {json.encode(decision)}"
+      :refused_signal => "doesn't accept that signal"
     }
 
     "event {@position} of the history is {json.encode(@recorded)}, but the code {instead}"
@@ -108,19 +111,50 @@ pub fn Flow.sleep_until(edit self, deadline: Moment) fails Suspended {
   _ = @wait_for(Wait { deadline })
 }
 
+// Waits for a signal that passes the test, and takes it. A signal is kept until a wait takes it, so
+// it may have come earlier. If several pass, this takes the oldest.
+pub fn Flow.receive(edit self, accepts: pure fn(Signal) -> Bool uses nothing) -> Signal
+    fails Suspended {
+  :signal(position) = @wait_for(Wait {}, hears_signals: true, accepts) else never
+  @history.signal_at(position).1
+}
+
+// Is like `receive`, but returns none if no such signal has come by the deadline.
+pub fn Flow.receive_until(
+  edit self,
+  deadline: Moment,
+  accepts: pure fn(Signal) -> Bool uses nothing,
+) -> Signal? fails Suspended {
+  :signal(position) = @wait_for(Wait { deadline }, hears_signals: true, accepts) else return none
+  @history.signal_at(position).1
+}
+
 // Every wait comes here. What woke it is recorded, so a replay doesn't choose again.
-fn Flow.wait_for(edit self, wait: Wait) -> Waker fails Suspended {
+// `hears_signals` spares a wait that accepts none from looking through them.
+fn Flow.wait_for(
+  edit self,
+  wait: Wait,
+  hears_signals: Bool = false,
+  accepts: fn(Signal) -> Bool = no_signal,
+) -> Waker fails Suspended {
   @decide(:wait(wait))
   if @next_decision() is none {
-    @record(:wake(@history.waker_for(wait, @clock) else @suspend()))
+    signal = if hears_signals { @history.find_unread(accepts) } else { none }
+    @record(:wake(@history.waker_for(wait, signal, @clock) else @suspend()))
   }
 
   event = @history.events[@cursor]
   :decided(:wake(waker)) = event.fact else never  // A history has nothing else after a wait.
+  if waker is :signal(position) and not accepts(@history.signal_at(position).1) {
+    @depart(:refused_signal)
+  }
+
   @now = event.at
   @cursor += 1
   waker
 }
+
+fn no_signal<Signal>(_signal: Signal) -> Bool { false }
 
 fn Flow.decide(edit self, take decision: Decision<Step, Result>) fails Suspended {
   if @is_suspended { fail Suspended {} }

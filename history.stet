@@ -2,6 +2,7 @@
 // whatever is written can be loaded again.
 
 import json { Json }
+import sorted { SortedSet }
 import ./events { Decision, Event, Fact, Input, Key, Outcome, Wait, Waker, is_same, key_separator }
 import ./race { Arrival, first_waker }
 
@@ -34,6 +35,7 @@ internal type History<Step: Owned + Copy, Result: Owned + Copy, Signal: Owned + 
   internal readonly step: Step,  // What the run was started to do.
   internal readonly tasks: List<TaskEvents> = [],
   signal_ids: Set<Text> = Set(),
+  unread: SortedSet<Size> = SortedSet(),  // The positions of signals that no wait has taken.
   internal readonly open_wait: Wait? = none,
   internal readonly finished: Size? = none,
 }
@@ -78,10 +80,16 @@ fn History.append(edit self, take event: Event<Step, Result, Signal>) fails Flaw
   match event.fact {
     :received(:start(_, _)) => never  // Only the first event is a start.
     :received(:ended(key, _)) => @tasks[key.task].ended = position
-    :received(:signal(id, _)) => @signal_ids.add(id)
+    :received(:signal(id, _)) => {
+      @signal_ids.add(id)
+      _ = @unread.add(position)
+    }
     :decided(:start_step(_, _)) => @tasks.push(TaskEvents { started: position })
     :decided(:wait(wait)) => @open_wait = wait
-    :decided(:wake(_)) => @open_wait = none
+    :decided(:wake(waker)) => {
+      @open_wait = none
+      if waker is :signal(taken) { _ = @unread.remove(taken) }
+    }
     :decided(:finish(_)) => @finished = position
   }
 
@@ -117,6 +125,7 @@ fn History.can_wake(self, waker: Waker, at: Moment) -> Bool {
   wait = @open_wait else return false
   match waker {
     :task(task) => wait.tasks.has(task) and @tasks[task].ended is not none
+    :signal(position) => @unread.has(position)
     :deadline => wait.deadline is some(due) and due <= at
   }
 }
@@ -141,18 +150,38 @@ internal fn History.decision_at(self, position: Size) -> Decision<Step, Result> 
   decision
 }
 
-// What ends a wait, if anything has happened yet that does.
-internal fn History.waker_for(self, wait: Wait, now: Moment) -> Waker? {
+// What ends a wait, if anything has happened yet that does. `signal` is the position of the first
+// unread signal that it would take.
+internal fn History.waker_for(self, wait: Wait, signal: Size?, now: Moment) -> Waker? {
   var arrivals = List<Arrival>()
   for task in wait.tasks {
     if @tasks[task].ended is some(position) { arrivals.push(@arrival(position, :task(task))) }
   }
 
+  if signal is some(position) { arrivals.push(@arrival(position, :signal(position))) }
   first_waker(arrivals, wait.deadline, max(now, @latest_time()))
 }
 
 fn History.arrival(self, position: Size, waker: Waker) -> Arrival {
   Arrival { position, at: @events[position].at, waker }
+}
+
+internal fn History.find_unread(self, accepts: fn(Signal) -> Bool) -> Size? {
+  for position in @unread.iter() {
+    if accepts(@signal_at(position).1) { return position }
+  }
+
+  none
+}
+
+internal fn History.unread_signals(self) -> List<(Text, Signal)> {
+  @unread.iter().map(position => @signal_at(position))
+}
+
+// A signal, after its id.
+internal fn History.signal_at(self, position: Size) -> (Text, Signal) {
+  :received(:signal(id, signal)) = @events[position].fact else panic("that event isn't a signal")
+  (id, signal)
 }
 
 internal fn History.latest_time(self) -> Moment { @events[@events.size - 1].at }

@@ -35,3 +35,6 @@ pub fn start() -> Input { :start("run", "cake") }
 pub fn key(task: Size) -> durable.Key { durable.Key { run: "run", task } }
 pub fn done(task: Size, result: Str) -> Input { :ended(key(task), :done(result)) }
 pub fn hour(count: Int) -> Moment { Moment.epoch() + count * 1h }
+
+// A signal that's its own id.
+pub fn signal(text: Str) -> Input { :signal(text, text) }
