@@ -13,6 +13,7 @@ import ./history { History }
 // What a workflow uses.
 pub type Flow<Step: Json, Result: Json, Signal> = flow.Flow<Step, Result, Signal>
 pub type Task = flow.Task
+pub type Winner<Result, Signal> = flow.Winner<Result, Signal>
 pub type Suspended = flow.Suspended
 
 // What a host passes in, and carries out.

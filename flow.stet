@@ -36,6 +36,9 @@ Mismatch<Step: Json, Result: Json> is Shown {
 pub type Task { number: Size }
 Task is Equal
 
+// What happened first.
+pub type Winner<Result, Signal> = task(Task, Outcome<Result>) | signal(Signal) | deadline
+
 // It's unique so that a workflow can't copy it, and go back to an earlier state.
 pub unique type Flow<Step: Owned + Copy + Equal + Json, Result: Owned + Copy + Equal + Json, Signal: Owned + Copy> {
   // When the run started or last woke. It's the same in every replay.
@@ -129,6 +132,22 @@ pub fn Flow.receive_until(
   @history.signal_at(position).1
 }
 
+// Waits for whichever happens first: a task ends, a signal passes the test, or the deadline comes.
+// The other tasks keep running.
+pub fn Flow.select(
+  edit self,
+  tasks: [Task],
+  deadline: Moment? = none,
+  accepts: pure fn(Signal) -> Bool uses nothing = no_signal,
+) -> Winner<Result, Signal> fails Suspended {
+  wait = Wait { tasks: tasks.map(task => task.number), deadline }
+  match @wait_for(wait, hears_signals: true, accepts) {
+    :task(number) => :task(Task { number }, @history.task_outcome(number) else never)
+    :signal(position) => :signal(@history.signal_at(position).1)
+    :deadline => :deadline
+  }
+}
+
 // Every wait comes here. What woke it is recorded, so a replay doesn't choose again.
 // `hears_signals` spares a wait that accepts none from looking through them.
 fn Flow.wait_for(
@@ -154,7 +173,7 @@ fn Flow.wait_for(
   waker
 }
 
-fn no_signal<Signal>(_signal: Signal) -> Bool { false }
+pub fn no_signal<Signal>(_signal: Signal) -> Bool { false }
 
 fn Flow.decide(edit self, take decision: Decision<Step, Result>) fails Suspended {
   if @is_suspended { fail Suspended {} }
