@@ -15,6 +15,7 @@ pub type Flow<Step: Json, Result: Json, Signal> = flow.Flow<Step, Result, Signal
 pub type Task = flow.Task
 pub type Winner<Result, Signal> = flow.Winner<Result, Signal>
 pub type Suspended = flow.Suspended
+pub type Canceled = flow.Canceled
 
 // What a host passes in, and carries out.
 pub type Input<Step, Result, Signal> = events.Input<Step, Result, Signal>
@@ -56,6 +57,10 @@ pub data Turn<Step, Result, Signal> {
   commands: List<Command<Step, Result, Signal>>,
   outcome: Outcome<Result>?,  // It's none until the workflow has finished.
 
+  // Whether the workflow has finished and all of its tasks have ended, so that it never needs
+  // `resume` again.
+  is_settled: Bool,
+
   // Once the workflow has finished, the signals that it never took, each after its id. They may
   // need an answer, as a payment does that comes after its order has expired.
   unread_signals: List<(Text, Signal)>,
@@ -71,7 +76,7 @@ pub fn advance<Step: Owned + Copy + Equal + Json, Result: Owned + Copy + Equal +
   workflow: pure fn(
     edit Flow<Step, Result, Signal>,
     Step,
-  ) -> Result fails Suspended | E uses nothing,
+  ) -> Result fails Suspended | Canceled | E uses nothing,
 ) -> Turn<Step, Result, Signal>
     fails Mismatch<Step, Result> | DamagedHistory | NotStarted | BadInput | E {
   var run = open(stored, inputs, now)
@@ -92,7 +97,7 @@ pub fn resume<Step: Owned + Copy + Equal + Json, Result: Owned + Copy + Equal + 
   workflow: pure fn(
     edit Flow<Step, Result, Signal>,
     Step,
-  ) -> Result fails Suspended | E uses nothing,
+  ) -> Result fails Suspended | Canceled | E uses nothing,
 ) -> Turn<Step, Result, Signal> fails Mismatch<Step, Result> | DamagedHistory | NotStarted | E {
   if stored.is_empty() { fail NotStarted {} }
   run = replay(History.load(stored), now, workflow)
@@ -108,6 +113,7 @@ fn Turn.of<Step: Owned + Copy, Result: Owned + Copy, Signal: Owned + Copy>(
     events: copy run.events[stored_count..],
     commands: needed,
     outcome: run.outcome(),
+    is_settled: run.finished is not none and run.tasks.all(task => task.ended is not none),
     unread_signals: if run.finished is none { [] } else { run.unread_signals() },
   }
 }

@@ -15,7 +15,7 @@ pub data Key is Json { run: Text, task: Size }
 pub fn Key.id(self) -> Text { "{@run}{key_separator}{@task}" }
 
 // How a task or a run ended.
-pub type Outcome<Result> = done(Result)
+pub type Outcome<Result> = done(Result) | canceled
 pub Outcome<Result: Json> is Json
 
 // Something that the host tells a run. Giving a run the same input again is harmless.
@@ -36,6 +36,7 @@ pub type Waker = task(Size) | signal(position: Size) | deadline
 // Something that a workflow did. A replay has to do the same things, in the same order.
 pub type Decision<Step, Result> =
   | start_step(task: Size, step: Step)
+  | cancel_task(Size)
   | wait(Wait)
   | wake(Waker)
   | finish(Outcome<Result>)

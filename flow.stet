@@ -9,6 +9,10 @@ import ./history { History }
 // every later call fails with it too, and what the workflow returns is ignored.
 pub type Suspended {}
 
+// A task that the workflow needed a result from was canceled. If this leaves the workflow, the run
+// ends as canceled.
+pub data Canceled {}
+
 // What the code did, where the history has something else.
 pub type Departure<Step, Result> =
   | decided(Decision<Step, Result>)
@@ -59,16 +63,17 @@ internal fn replay<Step: Owned + Copy + Equal + Json, Result: Owned + Copy + Equ
   workflow: pure fn(
     edit Flow<Step, Result, Signal>,
     Step,
-  ) -> Result fails Suspended | E uses nothing,
+  ) -> Result fails Suspended | Canceled | E uses nothing,
 ) -> History<Step, Result, Signal> fails Mismatch<Step, Result> | E {
   step = copy history.step
   var flow = Flow { now: history.events[0].at, history, clock }
   {
     result = workflow(edit flow, step)
-    flow.decide(:finish(:done(result)))
+    flow.finish(:done(result))
   } catch problem {
     match problem {
       Suspended(_) => {}
+      Canceled(_) => flow.finish(:canceled)
 
       // A workflow that turns Suspended into a failure of its own is still just suspended.
       else => if not flow.is_suspended { fail problem }
@@ -85,7 +90,9 @@ pub fn Flow.id(self) -> Str { @history.id }
 pub fn Flow.key(self, task: Task) -> Key { @history.key(task.number) }
 
 // Runs a step, and returns its result.
-pub fn Flow.step(edit self, take step: Step) -> Result fails Suspended { @wait(@start_step(step)) }
+pub fn Flow.step(edit self, take step: Step) -> Result fails Suspended | Canceled {
+  @wait(@start_step(step))
+}
 
 // Starts a step, and carries on without waiting for it.
 pub fn Flow.start_step(edit self, take step: Step) -> Task fails Suspended {
@@ -96,15 +103,29 @@ pub fn Flow.start_step(edit self, take step: Step) -> Task fails Suspended {
 }
 
 // Waits for a task's result.
-pub fn Flow.wait(edit self, task: Task) -> Result fails Suspended {
-  _ = @wait_for(Wait { tasks: [task.number] })
-  :done(result) = @history.task_outcome(task.number) else never
-  result
-}
+pub fn Flow.wait(edit self, task: Task) -> Result fails Suspended | Canceled { @all([task])[0] }
 
 // Waits for all of the tasks, and returns their results in the same order.
-pub fn Flow.all(edit self, tasks: [Task]) -> List<Result> fails Suspended {
-  tasks.map(task => @wait(task))
+pub fn Flow.all(edit self, tasks: [Task]) -> List<Result> fails Suspended | Canceled {
+  @settle(tasks).map(outcome => {
+    :done(result) = outcome else fail Canceled {}
+    result
+  })
+}
+
+// Waits for all of the tasks to end, and says how each did.
+pub fn Flow.settle(edit self, tasks: [Task]) -> List<Outcome<Result>> fails Suspended {
+  tasks.map(task => {
+    _ = @wait_for(Wait { tasks: [task.number] })
+    @history.task_outcome(task.number) else never
+  })
+}
+
+// Asks for a task to be stopped. It may be too late, and `settle` tells.
+pub fn Flow.cancel(edit self, task: Task) fails Suspended {
+  // Whether the task has ended can't be asked here, since a later replay might know more.
+  if @history.tasks[task.number].canceled is some(position) and position < @cursor { return }
+  @decide(:cancel_task(task.number))
 }
 
 pub fn Flow.sleep(edit self, duration: Duration) fails Suspended { @sleep_until(@now + duration) }
@@ -148,6 +169,21 @@ pub fn Flow.select(
   }
 }
 
+// Is like `select`, but cancels the tasks that lose.
+pub fn Flow.race(
+  edit self,
+  tasks: [Task],
+  deadline: Moment? = none,
+  accepts: pure fn(Signal) -> Bool uses nothing = no_signal,
+) -> Winner<Result, Signal> fails Suspended {
+  winner = @select(tasks, deadline, accepts)
+  for task in tasks {
+    if winner is not :task(first, _) or task != first { @cancel(task) }
+  }
+
+  winner
+}
+
 // Every wait comes here. What woke it is recorded, so a replay doesn't choose again.
 // `hears_signals` spares a wait that accepts none from looking through them.
 fn Flow.wait_for(
@@ -174,6 +210,10 @@ fn Flow.wait_for(
 }
 
 pub fn no_signal<Signal>(_signal: Signal) -> Bool { false }
+
+fn Flow.finish(edit self, take outcome: Outcome<Result>) {
+  @decide(:finish(outcome)) catch Suspended(_) {}  // There's nothing left to stop.
+}
 
 fn Flow.decide(edit self, take decision: Decision<Step, Result>) fails Suspended {
   if @is_suspended { fail Suspended {} }

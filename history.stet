@@ -13,6 +13,7 @@ pub table Flaw    | reason: Str {
   reserved_id     | "a run's id can't contain ~"
   already_started | "the run has already been started in another way"
   unknown_task    | "it names a task that this run hasn't started"
+  was_canceled    | "it has a result for a task that was said to be canceled"
   repeated        | "it repeats an earlier event"
   impossible      | "no workflow could have decided that there"
 }
@@ -27,7 +28,7 @@ DamagedHistory is Shown {
 }
 
 // The positions of the events that are about one task.
-internal data TaskEvents { started: Size, ended: Size? = none }
+internal data TaskEvents { started: Size, canceled: Size? = none, ended: Size? = none }
 
 internal type History<Step: Owned + Copy, Result: Owned + Copy, Signal: Owned + Copy> {
   internal readonly events: List<Event<Step, Result, Signal>>,
@@ -85,6 +86,7 @@ fn History.append(edit self, take event: Event<Step, Result, Signal>) fails Flaw
       _ = @unread.add(position)
     }
     :decided(:start_step(_, _)) => @tasks.push(TaskEvents { started: position })
+    :decided(:cancel_task(task)) => @tasks[task].canceled = position
     :decided(:wait(wait)) => @open_wait = wait
     :decided(:wake(waker)) => {
       @open_wait = none
@@ -99,8 +101,9 @@ fn History.append(edit self, take event: Event<Step, Result, Signal>) fails Flaw
 fn History.check_input(self, input: Input<Step, Result, Signal>) fails Flaw {
   match input {
     :start(_, _) => fail :already_started
-    :ended(key, _) => {
+    :ended(key, outcome) => {
       if not @has_task(key) { fail :unknown_task }
+      if @contradicts_cancel(key.task, outcome) { fail :was_canceled }
       if @tasks[key.task].ended is not none { fail :repeated }
     }
     :signal(id, _) => if @signal_ids.has(id) { fail :repeated }
@@ -115,6 +118,10 @@ fn History.check_decision(self, decision: Decision<Step, Result>, at: Moment) fa
 
   match decision {
     :start_step(task, _) => if task != @tasks.size { fail :out_of_order }
+    :cancel_task(task) => {
+      if task >= @tasks.size { fail :unknown_task }
+      if @tasks[task].canceled is not none { fail :repeated }
+    }
     :wait(wait) => if wait.tasks.any(task => task >= @tasks.size) { fail :unknown_task }
     :wake(waker) => if not @can_wake(waker, at) { fail :impossible }
     :finish(_) => {}
@@ -138,9 +145,17 @@ internal fn History.has_received<Step: Owned + Copy + Equal + Json, Result: Owne
 ) -> Bool {
   match input {
     :start(id, step) => id == @id and is_same(step, @step)
-    :ended(key, _) => @has_task(key) and @tasks[key.task].ended is not none
+    :ended(key, outcome) => @has_task(key)
+      and @tasks[key.task].ended is not none
+      and not @contradicts_cancel(key.task, outcome)
     :signal(id, _) => @signal_ids.has(id)
   }
+}
+
+// The workflow believes that a canceled task had no effect, so ignoring a result for one would hide
+// work that nobody is going to undo.
+fn History.contradicts_cancel(self, task: Size, outcome: Outcome<Result>) -> Bool {
+  outcome is :done(_) and @task_outcome(task) is some(:canceled)
 }
 
 fn History.has_task(self, key: Key) -> Bool { key.run == @id and key.task < @tasks.size }

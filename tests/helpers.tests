@@ -15,7 +15,10 @@ pub data Run { history: List<Event> = [], now: Moment = Moment.epoch() }
 pub fn Run.give<E>(
   edit self,
   inputs: [Input],
-  workflow: pure fn(edit Flow, Text) -> Text fails durable.Suspended | E uses nothing,
+  workflow: pure fn(
+    edit Flow,
+    Text,
+  ) -> Text fails durable.Suspended | durable.Canceled | E uses nothing,
 ) -> ignorable Turn {
   turn = durable.advance(@history, inputs, @now, workflow)
   @history.append(json.decode<List<Event>>(json.encode(turn.events)))
@@ -24,7 +27,10 @@ pub fn Run.give<E>(
 
 pub fn Run.resume<E>(
   edit self,
-  workflow: pure fn(edit Flow, Text) -> Text fails durable.Suspended | E uses nothing,
+  workflow: pure fn(
+    edit Flow,
+    Text,
+  ) -> Text fails durable.Suspended | durable.Canceled | E uses nothing,
 ) -> ignorable Turn {
   turn = durable.resume(@history, @now, workflow)
   @history.append(json.decode<List<Event>>(json.encode(turn.events)))
@@ -38,3 +44,5 @@ pub fn hour(count: Int) -> Moment { Moment.epoch() + count * 1h }
 
 // A signal that's its own id.
 pub fn signal(text: Str) -> Input { :signal(text, text) }
+
+pub fn stopped(task: Size) -> Input { :ended(key(task), :canceled) }

@@ -1,0 +1,77 @@
+import durable { BadInput }
+import ./helpers { Flow, Run, done, hour, key, start, stopped }
+
+fn book_one_van(edit flow: Flow, _cake: Text) -> Text {
+  vans = [flow.start_step("book red"), flow.start_step("book blue")]
+  :task(first, :done(booking)) = flow.race(vans, hour(1)) else return "no van"
+  if flow.settle(vans.filter(van => van != first)) is [:done(extra)] {
+    _ = flow.step("give back {extra}")
+  }
+
+  booking
+}
+
+test "a race cancels its losers, and a crash neither loses that nor runs them again" {
+  var run = Run {}
+  run.give([start()], book_one_van)
+  expect run.give([done(1, "blue")], book_one_van).commands == [:cancel_step(key(0), "book red")]
+  expect run.give([], book_one_van).commands.is_empty()
+  expect run.resume(book_one_van).commands == [:cancel_step(key(0), "book red")]
+  turn = run.give([stopped(0)], book_one_van)
+  expect turn.outcome == :done("blue") and turn.is_settled
+}
+
+test "a loser that finished anyway can be undone" {
+  var run = Run {}
+  run.give([start()], book_one_van)
+  for batch in [done(1, "blue"), done(0, "red")].chunks(each(1, 2)) {
+    run.give(batch, book_one_van)
+  }
+
+  expect run.resume(book_one_van).commands == [:run_step(key(2), "give back red")]
+}
+
+test "a result for a step that was said to be canceled is refused" {
+  var run = Run {}
+  run.give([start()], book_one_van)
+  run.give([done(1, "blue"), stopped(0)], book_one_van)
+  expect run.give([stopped(0), stopped(1)], book_one_van).events.is_empty()
+  expect run.give([done(0, "red")], book_one_van) fails BadInput { flaw: :was_canceled, .. }
+}
+
+test "a deadline cancels every task in the race" {
+  var run = Run {}
+  run.give([start()], book_one_van)
+  run.now = hour(1)
+  expect run.give([], book_one_van).commands
+    == [:cancel_step(key(0), "book red"), :cancel_step(key(1), "book blue")]
+}
+
+fn leave_early(edit flow: Flow, _cake: Text) -> Text {
+  _ = flow.start_step("play music")
+  flow.step("bake")
+}
+
+test "a run that finishes cancels what it leaves behind, and is settled once that has ended" {
+  var run = Run {}
+  run.give([start()], leave_early)
+  turn = run.give([done(1, "sponge")], leave_early)
+  expect turn.outcome == :done("sponge") and not turn.is_settled
+  expect turn.commands == [:cancel_step(key(0), "play music")]
+  expect run.resume(leave_early).commands == turn.commands
+  expect run.give([each(stopped(0), done(0, ""))], leave_early).is_settled
+  expect run.resume(leave_early).commands.is_empty()
+}
+
+fn change_mind(edit flow: Flow, _cake: Text) -> Text {
+  task = flow.start_step("bake")
+  flow.cancel(task)
+  flow.cancel(task)
+  flow.wait(task)
+}
+
+test "a task is canceled once, and waiting for its result then cancels the run" {
+  var run = Run {}
+  expect run.give([start()], change_mind).commands == [:cancel_step(key(0), "bake")]
+  expect run.give([stopped(0)], change_mind).outcome == :canceled
+}
