@@ -23,6 +23,7 @@ pub type Input<Step, Result, Signal> =
   | start(id: Text, step: Step)
   | ended(key: Key, outcome: Outcome<Result>)
   | signal(id: Text, signal: Signal)  // The sender chooses an id that's new to this run.
+  | cancel
 
 // In a line like this one, the name Signal would mean std's port.
 pub Input<Step: Json, Result: Json, Sent: Json> is Json
@@ -31,7 +32,7 @@ pub Input<Step: Json, Result: Json, Sent: Json> is Json
 pub data Wait { tasks: List<Size> = [], deadline: Moment? = none }
 
 // What ended a wait.
-pub type Waker = task(Size) | signal(position: Size) | deadline
+pub type Waker = task(Size) | signal(position: Size) | deadline | cancel
 
 // Something that a workflow did. A replay has to do the same things, in the same order.
 pub type Decision<Step, Result> =

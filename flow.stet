@@ -9,7 +9,7 @@ import ./history { History }
 // every later call fails with it too, and what the workflow returns is ignored.
 pub type Suspended {}
 
-// A task that the workflow needed a result from was canceled. If this leaves the workflow, the run
+// The run was canceled, or a task was whose result it needed. If this leaves the workflow, the run
 // ends as canceled.
 pub data Canceled {}
 
@@ -17,6 +17,7 @@ pub data Canceled {}
 pub type Departure<Step, Result> =
   | decided(Decision<Step, Result>)
   | refused_signal  // A wait doesn't accept the signal that woke it.
+  | refused_cancel  // A wait that was canceled is now uncancelable.
 
 // The first place where a workflow's code departs from a run's history.
 pub data Mismatch<Step, Result> {
@@ -30,6 +31,7 @@ Mismatch<Step: Json, Result: Json> is Shown {
     instead = match @instead {
       :decided(decision) => "asks for {json.encode(decision)}"
       :refused_signal => "doesn't accept that signal"
+      :refused_cancel => "can't be canceled there"
     }
 
     "event {@position} of the history is {json.encode(@recorded)}, but the code {instead}"
@@ -48,10 +50,15 @@ pub unique type Flow<Step: Owned + Copy + Equal + Json, Result: Owned + Copy + E
   // When the run started or last woke. It's the same in every replay.
   pub readonly now: Moment,
 
+  // Whether the workflow has learned that the run is canceled. From then on, it can only start a
+  // task or wait inside `uncancelable`, though it can always `cancel` and `settle`.
+  pub readonly is_canceled: Bool = false,
+
   history: History<Step, Result, Signal>,
   clock: Moment,     // The host's time, for new events.
   cursor: Size = 0,  // Every decision before this position has been made again.
   task_count: Size = 0,
+  is_cancelable: Bool = true,
   is_suspended: Bool = false,
   mismatch: Mismatch<Step, Result>? = none,
 }
@@ -95,7 +102,8 @@ pub fn Flow.step(edit self, take step: Step) -> Result fails Suspended | Cancele
 }
 
 // Starts a step, and carries on without waiting for it.
-pub fn Flow.start_step(edit self, take step: Step) -> Task fails Suspended {
+pub fn Flow.start_step(edit self, take step: Step) -> Task fails Suspended | Canceled {
+  @stop_if_canceled()
   task = Task { number: @task_count }
   @decide(:start_step(task.number, step))
   @task_count += 1
@@ -105,7 +113,8 @@ pub fn Flow.start_step(edit self, take step: Step) -> Task fails Suspended {
 // Waits for a task's result.
 pub fn Flow.wait(edit self, task: Task) -> Result fails Suspended | Canceled { @all([task])[0] }
 
-// Waits for all of the tasks, and returns their results in the same order.
+// Waits for all of the tasks, and returns their results in the same order. If any was canceled
+// this fails, and `settle` says what became of the others.
 pub fn Flow.all(edit self, tasks: [Task]) -> List<Result> fails Suspended | Canceled {
   @settle(tasks).map(outcome => {
     :done(result) = outcome else fail Canceled {}
@@ -113,12 +122,23 @@ pub fn Flow.all(edit self, tasks: [Task]) -> List<Result> fails Suspended | Canc
   })
 }
 
-// Waits for all of the tasks to end, and says how each did.
+// Waits for all of the tasks to end, and says how each did. If the run is canceled, this cancels
+// the tasks and still waits for them, so that the workflow learns which of them had an effect.
 pub fn Flow.settle(edit self, tasks: [Task]) -> List<Outcome<Result>> fails Suspended {
-  tasks.map(task => {
-    _ = @wait_for(Wait { tasks: [task.number] })
-    @history.task_outcome(task.number) else never
-  })
+  var is_stopping = false
+  for index, task in tasks {
+    wait = Wait { tasks: [task.number] }
+    if not is_stopping {
+      _ = @wait_for(wait) catch Canceled(_) {
+        is_stopping = true
+        for rest in tasks[index..] { @cancel(rest) }
+      }
+    }
+
+    if is_stopping { _ = @next_waker(wait, hears_cancel: false) }
+  }
+
+  tasks.map(task => @history.task_outcome(task.number) else never)
 }
 
 // Asks for a task to be stopped. It may be too late, and `settle` tells.
@@ -128,17 +148,19 @@ pub fn Flow.cancel(edit self, task: Task) fails Suspended {
   @decide(:cancel_task(task.number))
 }
 
-pub fn Flow.sleep(edit self, duration: Duration) fails Suspended { @sleep_until(@now + duration) }
+pub fn Flow.sleep(edit self, duration: Duration) fails Suspended | Canceled {
+  @sleep_until(@now + duration)
+}
 
 // Afterward, `now` is when the run really woke, which is later if the host was down.
-pub fn Flow.sleep_until(edit self, deadline: Moment) fails Suspended {
+pub fn Flow.sleep_until(edit self, deadline: Moment) fails Suspended | Canceled {
   _ = @wait_for(Wait { deadline })
 }
 
 // Waits for a signal that passes the test, and takes it. A signal is kept until a wait takes it, so
 // it may have come earlier. If several pass, this takes the oldest.
 pub fn Flow.receive(edit self, accepts: pure fn(Signal) -> Bool uses nothing) -> Signal
-    fails Suspended {
+    fails Suspended | Canceled {
   :signal(position) = @wait_for(Wait {}, hears_signals: true, accepts) else never
   @history.signal_at(position).1
 }
@@ -148,7 +170,7 @@ pub fn Flow.receive_until(
   edit self,
   deadline: Moment,
   accepts: pure fn(Signal) -> Bool uses nothing,
-) -> Signal? fails Suspended {
+) -> Signal? fails Suspended | Canceled {
   :signal(position) = @wait_for(Wait { deadline }, hears_signals: true, accepts) else return none
   @history.signal_at(position).1
 }
@@ -160,23 +182,28 @@ pub fn Flow.select(
   tasks: [Task],
   deadline: Moment? = none,
   accepts: pure fn(Signal) -> Bool uses nothing = no_signal,
-) -> Winner<Result, Signal> fails Suspended {
+) -> Winner<Result, Signal> fails Suspended | Canceled {
   wait = Wait { tasks: tasks.map(task => task.number), deadline }
   match @wait_for(wait, hears_signals: true, accepts) {
     :task(number) => :task(Task { number }, @history.task_outcome(number) else never)
     :signal(position) => :signal(@history.signal_at(position).1)
     :deadline => :deadline
+    :cancel => never
   }
 }
 
-// Is like `select`, but cancels the tasks that lose.
+// Is like `select`, but cancels the tasks that lose, or all of them if the run is canceled.
 pub fn Flow.race(
   edit self,
   tasks: [Task],
   deadline: Moment? = none,
   accepts: pure fn(Signal) -> Bool uses nothing = no_signal,
-) -> Winner<Result, Signal> fails Suspended {
-  winner = @select(tasks, deadline, accepts)
+) -> Winner<Result, Signal> fails Suspended | Canceled {
+  winner = @select(tasks, deadline, accepts) catch Canceled(canceled) {
+    for task in tasks { @cancel(task) }
+    fail canceled
+  }
+
   for task in tasks {
     if winner is not :task(first, _) or task != first { @cancel(task) }
   }
@@ -184,18 +211,52 @@ pub fn Flow.race(
   winner
 }
 
-// Every wait comes here. What woke it is recorded, so a replay doesn't choose again.
-// `hears_signals` spares a wait that accepts none from looking through them.
+// Runs a part of the workflow that canceling the run doesn't stop, such as undoing earlier steps.
+pub fn Flow.uncancelable<Step: Owned + Copy + Equal + Json, Result: Owned + Copy + Equal + Json, Signal: Owned + Copy, T: Owned, E>(
+  edit self,
+  body: fn(edit Flow<Step, Result, Signal>) -> T fails E,
+) -> T fails E {
+  was_cancelable = replace(edit @is_cancelable, false)
+  result = body(edit self) catch problem {
+    @is_cancelable = was_cancelable
+    fail problem
+  }
+
+  @is_cancelable = was_cancelable
+  result
+}
+
+fn Flow.stop_if_canceled(self) fails Canceled {
+  if @is_canceled and @is_cancelable { fail Canceled {} }
+}
+
+// A wait that fails if the run is canceled, so it never returns `:cancel`.
 fn Flow.wait_for(
   edit self,
   wait: Wait,
+  hears_signals: Bool = false,
+  accepts: fn(Signal) -> Bool = no_signal,
+) -> Waker fails Suspended | Canceled {
+  @stop_if_canceled()
+  waker = @next_waker(wait, hears_cancel: @is_cancelable, hears_signals, accepts)
+  if waker is :cancel { @is_canceled = true }
+  @stop_if_canceled()
+  waker
+}
+
+// Every wait comes here. What woke it is recorded, so a replay doesn't choose again.
+// `hears_signals` spares a wait that accepts none from looking through them.
+fn Flow.next_waker(
+  edit self,
+  wait: Wait,
+  hears_cancel: Bool,
   hears_signals: Bool = false,
   accepts: fn(Signal) -> Bool = no_signal,
 ) -> Waker fails Suspended {
   @decide(:wait(wait))
   if @next_decision() is none {
     signal = if hears_signals { @history.find_unread(accepts) } else { none }
-    @record(:wake(@history.waker_for(wait, signal, @clock) else @suspend()))
+    @record(:wake(@history.waker_for(wait, signal, hears_cancel, @clock) else @suspend()))
   }
 
   event = @history.events[@cursor]
@@ -204,6 +265,7 @@ fn Flow.wait_for(
     @depart(:refused_signal)
   }
 
+  if waker is :cancel and not hears_cancel { @depart(:refused_cancel) }
   @now = event.at
   @cursor += 1
   waker

@@ -37,6 +37,7 @@ internal type History<Step: Owned + Copy, Result: Owned + Copy, Signal: Owned + 
   internal readonly tasks: List<TaskEvents> = [],
   signal_ids: Set<Text> = Set(),
   unread: SortedSet<Size> = SortedSet(),  // The positions of signals that no wait has taken.
+  cancel_request: Size? = none,
   internal readonly open_wait: Wait? = none,
   internal readonly finished: Size? = none,
 }
@@ -85,6 +86,7 @@ fn History.append(edit self, take event: Event<Step, Result, Signal>) fails Flaw
       @signal_ids.add(id)
       _ = @unread.add(position)
     }
+    :received(:cancel) => @cancel_request = position
     :decided(:start_step(_, _)) => @tasks.push(TaskEvents { started: position })
     :decided(:cancel_task(task)) => @tasks[task].canceled = position
     :decided(:wait(wait)) => @open_wait = wait
@@ -107,6 +109,7 @@ fn History.check_input(self, input: Input<Step, Result, Signal>) fails Flaw {
       if @tasks[key.task].ended is not none { fail :repeated }
     }
     :signal(id, _) => if @signal_ids.has(id) { fail :repeated }
+    :cancel => if @cancel_request is not none { fail :repeated }
   }
 }
 
@@ -134,6 +137,7 @@ fn History.can_wake(self, waker: Waker, at: Moment) -> Bool {
     :task(task) => wait.tasks.has(task) and @tasks[task].ended is not none
     :signal(position) => @unread.has(position)
     :deadline => wait.deadline is some(due) and due <= at
+    :cancel => @cancel_request is not none
   }
 }
 
@@ -149,6 +153,7 @@ internal fn History.has_received<Step: Owned + Copy + Equal + Json, Result: Owne
       and @tasks[key.task].ended is not none
       and not @contradicts_cancel(key.task, outcome)
     :signal(id, _) => @signal_ids.has(id)
+    :cancel => @cancel_request is not none
   }
 }
 
@@ -167,13 +172,23 @@ internal fn History.decision_at(self, position: Size) -> Decision<Step, Result> 
 
 // What ends a wait, if anything has happened yet that does. `signal` is the position of the first
 // unread signal that it would take.
-internal fn History.waker_for(self, wait: Wait, signal: Size?, now: Moment) -> Waker? {
+internal fn History.waker_for(
+  self,
+  wait: Wait,
+  signal: Size?,
+  hears_cancel: Bool,
+  now: Moment,
+) -> Waker? {
   var arrivals = List<Arrival>()
   for task in wait.tasks {
     if @tasks[task].ended is some(position) { arrivals.push(@arrival(position, :task(task))) }
   }
 
   if signal is some(position) { arrivals.push(@arrival(position, :signal(position))) }
+  if hears_cancel and @cancel_request is some(position) {
+    arrivals.push(@arrival(position, :cancel))
+  }
+
   first_waker(arrivals, wait.deadline, max(now, @latest_time()))
 }
 

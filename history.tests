@@ -68,6 +68,7 @@ test flaw_after {
   4, :decided(:wake(:deadline))           => :impossible
   4, :decided(:wake(:signal(3)))          => :impossible
   1, :decided(:cancel_task(0))            => :unknown_task
+  4, :decided(:wake(:cancel))             => :impossible
   4, :decided(:finish(:done(8)))          => :impossible
   6, :decided(:start_step(1, "knead"))    => :impossible
 }

@@ -1,5 +1,5 @@
-import durable { BadInput }
-import ./helpers { Flow, Run, done, hour, key, start, stopped }
+import durable { BadInput, Canceled }
+import ./helpers { Flow, Mismatch, Run, done, hour, key, start, stopped }
 
 fn book_one_van(edit flow: Flow, _cake: Text) -> Text {
   vans = [flow.start_step("book red"), flow.start_step("book blue")]
@@ -74,4 +74,78 @@ test "a task is canceled once, and waiting for its result then cancels the run" 
   var run = Run {}
   expect run.give([start()], change_mind).commands == [:cancel_step(key(0), "bake")]
   expect run.give([stopped(0)], change_mind).outcome == :canceled
+}
+
+fn sell(edit flow: Flow, _cake: Text) -> Text {
+  receipt = flow.step("charge")
+  flow.step("deliver") catch Canceled(canceled) {
+    _ = flow.uncancelable((edit inner) => inner.step("refund {receipt}"))
+    fail canceled
+  }
+}
+
+test "a canceled run stops the step that it's waiting for" {
+  var run = Run {}
+  run.give([start()], sell)
+  expect run.give([:cancel], sell).commands == [:cancel_step(key(0), "charge")]
+  expect run.give([:cancel], sell).events.is_empty()
+  turn = run.give([stopped(0)], sell)
+  expect turn.outcome == :canceled and turn.commands.is_empty() and turn.is_settled
+}
+
+test "a charge that goes through after a cancel is refunded, and nothing is delivered" {
+  var run = Run {}
+  run.give([start()], sell)
+  run.give([:cancel], sell)
+  expect run.give([done(0, "r1")], sell).commands == [:run_step(key(1), "refund r1")]
+  expect run.give([done(1, "")], sell).outcome == :canceled
+}
+
+test "a cancel that comes too late changes nothing" {
+  var run = Run {}
+  run.give([start()], sell)
+  run.give([done(0, "r1")], sell)
+  inputs = each([done(1, "delivered"), :cancel], [:cancel, done(1, "delivered")])
+  expect run.give(inputs, sell).outcome == :done("delivered")
+}
+
+fn cool(edit flow: Flow, cake: Text) -> Text {
+  flow.uncancelable((edit outer) => {
+    outer.uncancelable((edit _inner) => { fail Canceled {} }) catch Canceled(_) {}
+    outer.sleep(1h)
+  })
+
+  flow.sleep(1h)
+  cake
+}
+
+test "a cancel waits for an uncancelable part to end" {
+  var run = Run {}
+  expect run.give([start(), :cancel], cool).commands == [:wake_at(hour(1))]
+  run.now = hour(1)
+  expect run.give([], cool).outcome == :canceled
+}
+
+test "a canceled run cancels every task in a race or a group" {
+  var run = Run {}
+  is_race = each(false, true)
+  turn = run.give([start(), :cancel], (edit flow, cake) => {
+    tasks = [flow.start_step("a"), flow.start_step("b")]
+    (if is_race { _ = flow.race(tasks) } else { _ = flow.all(tasks) }) catch Canceled(_) {
+      flow.uncancelable((edit inner) => inner.sleep_until(hour(1)))
+    }
+
+    cake
+  })
+
+  expect turn.outcome is none
+  expect turn.commands[..2] == [:cancel_step(key(0), "a"), :cancel_step(key(1), "b")]
+}
+
+test "making a canceled wait uncancelable is a mismatch" {
+  var run = Run {}
+  run.give([start(), :cancel], sell)
+  expect run.resume(
+    (edit flow, cake) => flow.uncancelable((edit inner) => sell(edit inner, cake))
+  ) fails Mismatch { instead: :refused_cancel, .. }
 }
