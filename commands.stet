@@ -2,7 +2,7 @@
 // a workflow's code.
 
 import json { Json }
-import ./events { Key }
+import ./events { Decision, Input, Key }
 import ./history { History }
 
 pub type Command<Step, Result, Signal> =
@@ -14,29 +14,58 @@ pub type Command<Step, Result, Signal> =
   // step has had no effect and never will. If you can't tell, or can't stop it, run it.
   | cancel_step(key: Key, step: Step)
 
+  // Give these inputs to the run that has this id. This is how a child is started or canceled, and
+  // how its parent learns its outcome.
+  | deliver(run: Text, inputs: List<Input<Step, Result, Signal>>)
+
   // Call `advance` again at this time, with no inputs. It replaces the run's earlier `wake_at`, and
   // a call that's early or isn't needed is harmless.
   | wake_at(Moment)
 
 pub Command<Step: Json, Result: Json, Sent: Json> is Json
 
-// The commands that the events from position `since` on call for, and that are still needed.
+// The commands that the events from position `since` on call for, and that are still needed. A
+// child that has finished tells its parent again if `is_asked_again`.
 internal fn commands_since<Step: Owned + Copy, Result: Owned + Copy, Signal: Owned + Copy>(
   history: History<Step, Result, Signal>,
   since: Size,
+  is_asked_again: Bool = false,
 ) -> List<Command<Step, Result, Signal>> {
   var commands = List<Command<Step, Result, Signal>>()
   for number, task in history.tasks {
     // A run that finishes cancels the tasks that it leaves behind.
     canceled = task.canceled else history.finished
     if task.ended is not none or (canceled else task.started) < since { continue }
+    commands.push(task_command(history.id, history.decision_at(task.started), canceled is not none))
+  }
 
-    key = history.key(number)
-    :decided(:start_step(_, step)) = history.events[task.started].fact else never
-    commands.push(if canceled is none { :run_step(key, step) } else { :cancel_step(key, step) })
+  if history.parent is some(key)
+      and history.finished is some(position)
+      and (position >= since or is_asked_again) {
+    commands.push(:deliver(key.run, [:ended(key, history.outcome() else never)]))
   }
 
   // This is repeated in every turn, so that a timer that goes off too early is set again.
   if history.open_wait is some(wait) and wait.deadline is some(due) { commands.push(:wake_at(due)) }
   commands
+}
+
+fn task_command<Step: Owned + Copy, Result: Owned + Copy, Signal: Owned + Copy>(
+  run: Str,
+  start: Decision<Step, Result>,
+  is_canceled: Bool,
+) -> Command<Step, Result, Signal> {
+  match start {
+    :start_step(task, step) if is_canceled => :cancel_step(Key { run, task }, step)
+    :start_step(task, step) => :run_step(Key { run, task }, step)
+    :start_child(task, step) => {
+      key = Key { run, task }
+
+      // The start goes with a cancel, since the command that started the child may have been lost.
+      var inputs: List<Input<Step, Result, Signal>> = [:start_child(key, step)]
+      if is_canceled { inputs.push(:cancel) }
+      :deliver(key.id(), inputs)
+    }
+    else => never
+  }
 }

@@ -86,7 +86,10 @@ pub fn advance<Step: Owned + Copy + Equal + Json, Result: Owned + Copy + Equal +
   }
 
   run = replay(run, now, workflow)
-  Turn.of(run, stored.size, commands_since(run, stored.size))
+
+  // A parent that starts its child again may have missed the outcome.
+  is_asked_again = inputs.any(input => input is :start_child(_, _))
+  Turn.of(run, stored.size, commands_since(run, stored.size, is_asked_again))
 }
 
 // Picks a run up after a crash, or whenever its commands may have been lost. It's like `advance`

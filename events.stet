@@ -4,14 +4,16 @@
 
 import json { Json }
 
-// Separates the parts of a key's text. A run's own id can't contain it, so no two keys read alike.
+// Separates the parts of a key's id. A host can't use it in a run's id, so that never clashes with
+// a child's.
 internal const key_separator = "~"
 
 // Names one task of one run. A run numbers its tasks from 0, in the order that it starts them, so a
 // task has the same key in every replay.
 pub data Key is Json { run: Text, task: Size }
 
-// The key as one string, such as "order-7~2", for a service that takes an idempotency key.
+// The key as one string, such as "order-7~2", for a service that takes an idempotency key. A child
+// workflow has it as its run's id.
 pub fn Key.id(self) -> Text { "{@run}{key_separator}{@task}" }
 
 // How a task or a run ended.
@@ -21,6 +23,7 @@ pub Outcome<Result: Json> is Json
 // Something that the host tells a run. Giving a run the same input again is harmless.
 pub type Input<Step, Result, Signal> =
   | start(id: Text, step: Step)
+  | start_child(key: Key, step: Step)  // Only a `deliver` command makes one of these.
   | ended(key: Key, outcome: Outcome<Result>)
   | signal(id: Text, signal: Signal)  // The sender chooses an id that's new to this run.
   | cancel
@@ -37,6 +40,7 @@ pub type Waker = task(Size) | signal(position: Size) | deadline | cancel
 // Something that a workflow did. A replay has to do the same things, in the same order.
 pub type Decision<Step, Result> =
   | start_step(task: Size, step: Step)
+  | start_child(task: Size, step: Step)
   | cancel_task(Size)
   | wait(Wait)
   | wake(Waker)

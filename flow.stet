@@ -38,7 +38,7 @@ Mismatch<Step: Json, Result: Json> is Shown {
   }
 }
 
-// A step that a workflow has started.
+// A step or a child that a workflow has started.
 pub type Task { number: Size }
 Task is Equal
 
@@ -103,11 +103,25 @@ pub fn Flow.step(edit self, take step: Step) -> Result fails Suspended | Cancele
 
 // Starts a step, and carries on without waiting for it.
 pub fn Flow.start_step(edit self, take step: Step) -> Task fails Suspended | Canceled {
+  @start_task(:start_step(@task_count, step))
+}
+
+// Has a workflow carry out the step, in a run with its own history, and returns its result.
+pub fn Flow.child(edit self, take step: Step) -> Result fails Suspended | Canceled {
+  @wait(@start_child(step))
+}
+
+// Starts a child, and carries on without waiting for it.
+pub fn Flow.start_child(edit self, take step: Step) -> Task fails Suspended | Canceled {
+  @start_task(:start_child(@task_count, step))
+}
+
+fn Flow.start_task(edit self, take decision: Decision<Step, Result>) -> Task
+    fails Suspended | Canceled {
   @stop_if_canceled()
-  task = Task { number: @task_count }
-  @decide(:start_step(task.number, step))
+  @decide(decision)
   @task_count += 1
-  task
+  Task { number: @task_count - 1 }
 }
 
 // Waits for a task's result.

@@ -34,6 +34,7 @@ internal type History<Step: Owned + Copy, Result: Owned + Copy, Signal: Owned + 
   internal readonly events: List<Event<Step, Result, Signal>>,
   internal readonly id: Text,
   internal readonly step: Step,  // What the run was started to do.
+  internal readonly parent: Key?,
   internal readonly tasks: List<TaskEvents> = [],
   signal_ids: Set<Text> = Set(),
   unread: SortedSet<Size> = SortedSet(),  // The positions of signals that no wait has taken.
@@ -46,9 +47,15 @@ internal fn History.begin(
   start: Input<Step, Result, Signal>,
   at: Moment,
 ) -> History<Step, Result, Signal> fails Flaw {
-  :start(id, step) = start else fail :not_a_start
-  if id.contains(key_separator) { fail :reserved_id }
-  History { events: [Event { position: 0, at, fact: :received(start) }], id, step }
+  first = Event { position: 0, at, fact: :received(start) }
+  match start {
+    :start(id, step) => {
+      if id.contains(key_separator) { fail :reserved_id }
+      History { events: [first], id, step, parent: none }
+    }
+    :start_child(key, step) => History { events: [first], id: key.id(), step, parent: key }
+    else => fail :not_a_start
+  }
 }
 
 internal fn History.load(stored: [Event<Step, Result, Signal>]) -> History<Step, Result, Signal>
@@ -80,14 +87,15 @@ fn History.append(edit self, take event: Event<Step, Result, Signal>) fails Flaw
   }
 
   match event.fact {
-    :received(:start(_, _)) => never  // Only the first event is a start.
+    :received(:start(_, _) | :start_child(_, _)) => never  // Only the first event is a start.
     :received(:ended(key, _)) => @tasks[key.task].ended = position
     :received(:signal(id, _)) => {
       @signal_ids.add(id)
       _ = @unread.add(position)
     }
     :received(:cancel) => @cancel_request = position
-    :decided(:start_step(_, _)) => @tasks.push(TaskEvents { started: position })
+    :decided(:start_step(_, _) | :start_child(_, _)) =>
+      @tasks.push(TaskEvents { started: position })
     :decided(:cancel_task(task)) => @tasks[task].canceled = position
     :decided(:wait(wait)) => @open_wait = wait
     :decided(:wake(waker)) => {
@@ -102,7 +110,7 @@ fn History.append(edit self, take event: Event<Step, Result, Signal>) fails Flaw
 
 fn History.check_input(self, input: Input<Step, Result, Signal>) fails Flaw {
   match input {
-    :start(_, _) => fail :already_started
+    :start(_, _) | :start_child(_, _) => fail :already_started
     :ended(key, outcome) => {
       if not @has_task(key) { fail :unknown_task }
       if @contradicts_cancel(key.task, outcome) { fail :was_canceled }
@@ -120,7 +128,7 @@ fn History.check_decision(self, decision: Decision<Step, Result>, at: Moment) fa
   }
 
   match decision {
-    :start_step(task, _) => if task != @tasks.size { fail :out_of_order }
+    :start_step(task, _) | :start_child(task, _) => if task != @tasks.size { fail :out_of_order }
     :cancel_task(task) => {
       if task >= @tasks.size { fail :unknown_task }
       if @tasks[task].canceled is not none { fail :repeated }
@@ -148,7 +156,8 @@ internal fn History.has_received<Step: Owned + Copy + Equal + Json, Result: Owne
   input: Input<Step, Result, Signal>,
 ) -> Bool {
   match input {
-    :start(id, step) => id == @id and is_same(step, @step)
+    :start(id, step) => @parent is none and id == @id and is_same(step, @step)
+    :start_child(key, step) => @parent == key and is_same(step, @step)
     :ended(key, outcome) => @has_task(key)
       and @tasks[key.task].ended is not none
       and not @contradicts_cancel(key.task, outcome)

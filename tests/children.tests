@@ -1,0 +1,57 @@
+import durable { BadInput, Key }
+import ./helpers { Flow, Input, Mismatch, Run, done, key, start, stopped }
+
+fn bakery(edit flow: Flow, job: Text) -> Text {
+  if job == "cake" { "cake with {flow.child("icing")}" } else { flow.step("whip for {flow.id()}") }
+}
+
+fn start_icing() -> Input { :start_child(key(0), "icing") }
+fn whipping() -> Key { Key { run: "run~0", task: 0 } }
+
+test "a child runs in its own history, and its outcome goes to its parent" {
+  var parent = Run {}, child = Run {}
+  expect parent.give([start()], bakery).commands == [:deliver("run~0", [start_icing()])]
+  expect child.give([start_icing()], bakery).commands == [:run_step(whipping(), "whip for run~0")]
+  expect whipping().id() == "run~0~0"
+  expect child.give([:ended(whipping(), :done("cream"))], bakery).commands
+    == [:deliver("run", [done(0, "cream")])]
+  expect parent.give([done(0, "cream")], bakery).outcome == :done("cake with cream")
+}
+
+test "resuming the parent recovers an outcome that was lost, without running the child again" {
+  var parent = Run {}, child = Run {}
+  parent.give([start()], bakery)
+  child.give([start_icing()], bakery)
+  expect child.give([start_icing()], bakery).commands.is_empty()
+  expect child.give([:ended(whipping(), :done("cream"))], bakery).is_settled
+  expect child.give([], bakery).commands.is_empty()
+
+  expect parent.resume(bakery).commands == [:deliver("run~0", [start_icing()])]
+  expect child.give([start_icing()], bakery).commands == [:deliver("run", [done(0, "cream")])]
+}
+
+test "a cancel goes down to the child's step, even if the child's start was lost" {
+  var parent = Run {}, child = Run {}
+  parent.give([start()], bakery)
+  if each(false, true) { child.give([start_icing()], bakery) }
+  expect parent.give([:cancel], bakery).commands == [:deliver("run~0", [start_icing(), :cancel])]
+  expect child.give([start_icing(), :cancel], bakery).commands
+    == [:cancel_step(whipping(), "whip for run~0")]
+  expect child.give([:ended(whipping(), :canceled)], bakery).commands
+    == [:deliver("run", [stopped(0)])]
+  expect parent.give([stopped(0)], bakery).outcome == :canceled
+}
+
+test "a child's history isn't mistaken for another run's" {
+  var child = Run {}
+  child.give([start_icing()], bakery)
+  other: Input = each(:start("run~0", "icing"), :start_child(key(1), "icing"))
+  expect child.give([other], bakery) fails BadInput { flaw: :already_started, .. }
+  expect child.give([done(0, "")], bakery) fails BadInput { flaw: :unknown_task, .. }
+}
+
+test "turning a child into a step is a mismatch" {
+  var parent = Run {}
+  parent.give([start()], bakery)
+  expect parent.resume((edit flow, _) => flow.step("icing")) fails Mismatch { position: 1, .. }
+}
