@@ -44,6 +44,7 @@ pub type Decision<Step, Result> =
   | cancel_task(Size)
   | wait(Wait)
   | wake(Waker)
+  | version(change: Text, number: Size)
   | finish(Outcome<Result>)
 
 pub Decision<Step: Json, Result: Json> is Json

@@ -16,8 +16,9 @@ pub data Canceled {}
 // What the code did, where the history has something else.
 pub type Departure<Step, Result> =
   | decided(Decision<Step, Result>)
-  | refused_signal  // A wait doesn't accept the signal that woke it.
-  | refused_cancel  // A wait that was canceled is now uncancelable.
+  | refused_signal                               // A wait doesn't accept the signal that woke it.
+  | refused_cancel                               // A wait that was canceled is now uncancelable.
+  | refused_version(change: Text, number: Size)  // The code has no path for the run's version.
 
 // The first place where a workflow's code departs from a run's history.
 pub data Mismatch<Step, Result> {
@@ -32,6 +33,7 @@ Mismatch<Step: Json, Result: Json> is Shown {
       :decided(decision) => "asks for {json.encode(decision)}"
       :refused_signal => "doesn't accept that signal"
       :refused_cancel => "can't be canceled there"
+      :refused_version(change, number) => "has no version {number} of {json.quote(change)}"
     }
 
     "event {@position} of the history is {json.encode(@recorded)}, but the code {instead}"
@@ -44,6 +46,9 @@ Task is Equal
 
 // What happened first.
 pub type Winner<Result, Signal> = task(Task, Outcome<Result>) | signal(Signal) | deadline
+
+// A run's version of one change, and the position of the decision that it was read from.
+data Chosen { number: Size, position: Size }
 
 // It's unique so that a workflow can't copy it, and go back to an earlier state.
 pub unique type Flow<Step: Owned + Copy + Equal + Json, Result: Owned + Copy + Equal + Json, Signal: Owned + Copy> {
@@ -58,6 +63,7 @@ pub unique type Flow<Step: Owned + Copy + Equal + Json, Result: Owned + Copy + E
   clock: Moment,     // The host's time, for new events.
   cursor: Size = 0,  // Every decision before this position has been made again.
   task_count: Size = 0,
+  versions: Map<Text, Chosen> = Map(),
   is_cancelable: Bool = true,
   is_suspended: Bool = false,
   mismatch: Mismatch<Step, Result>? = none,
@@ -240,6 +246,43 @@ pub fn Flow.uncancelable<Step: Owned + Copy + Equal + Json, Result: Owned + Copy
   result
 }
 
+// Says which version of a change this run follows. It's 0 for a run that got past this point before
+// the code asked, and otherwise whichever was the newest when the run first got here. A run gets
+// the same answer each time that it asks. One whose version is outside the range is a mismatch.
+pub fn Flow.version(edit self, change: Str, newest: Size = 1, oldest: Size = 0) -> Size
+    fails Suspended {
+  require oldest <= newest
+
+  if @is_suspended { fail Suspended {} }
+  if not @versions.has(change) {
+    if @next_decision() is none { @record(:version(change, newest)) }
+    position = @cursor
+    @versions[change] = Chosen { number: @take_marker(change) else 0, position }
+  }
+
+  Chosen { number, position } = @versions.get(change) else never
+  if not (oldest <= number <= newest) { @depart(position, :refused_version(change, number)) }
+  number
+}
+
+// Takes the place of `version` once only one path is left. It accepts that version's marker, and
+// records none, so it can be deleted when the runs that have one are settled.
+pub fn Flow.retire_version(edit self, change: Str, number: Size = 1) fails Suspended {
+  if @is_suspended { fail Suspended {} }
+  position = @next_decision() else return
+  if @take_marker(change) is some(marked) and marked != number {
+    @depart(position, :refused_version(change, marked))
+  }
+}
+
+// If the decision at the cursor is this change's marker, passes it and returns its version.
+fn Flow.take_marker(edit self, change: Str) -> Size? {
+  :version(marked, number) = @history.decision_at(@cursor) else return none
+  if marked != change { return none }
+  @cursor += 1
+  number
+}
+
 fn Flow.stop_if_canceled(self) fails Canceled {
   if @is_canceled and @is_cancelable { fail Canceled {} }
 }
@@ -276,10 +319,10 @@ fn Flow.next_waker(
   event = @history.events[@cursor]
   :decided(:wake(waker)) = event.fact else never  // A history has nothing else after a wait.
   if waker is :signal(position) and not accepts(@history.signal_at(position).1) {
-    @depart(:refused_signal)
+    @depart(@cursor, :refused_signal)
   }
 
-  if waker is :cancel and not hears_cancel { @depart(:refused_cancel) }
+  if waker is :cancel and not hears_cancel { @depart(@cursor, :refused_cancel) }
   @now = event.at
   @cursor += 1
   waker
@@ -295,7 +338,7 @@ fn Flow.decide(edit self, take decision: Decision<Step, Result>) fails Suspended
   if @is_suspended { fail Suspended {} }
   match @next_decision() {
     some(position) => if not is_same(@history.decision_at(position), decision) {
-      @depart(:decided(decision))
+      @depart(position, :decided(decision))
     }
     none => @record(decision)
   }
@@ -315,9 +358,9 @@ fn Flow.record(edit self, take decision: Decision<Step, Result>) {
   }
 }
 
-// Reports the decision at the cursor as the mismatch.
-fn Flow.depart(edit self, take instead: Departure<Step, Result>) -> never fails Suspended {
-  @mismatch = Mismatch { position: @cursor, recorded: @history.decision_at(@cursor), instead }
+fn Flow.depart(edit self, position: Size, take instead: Departure<Step, Result>) -> never
+    fails Suspended {
+  @mismatch = Mismatch { position, recorded: @history.decision_at(position), instead }
   @suspend()
 }
 

@@ -102,6 +102,7 @@ fn History.append(edit self, take event: Event<Step, Result, Signal>) fails Flaw
       @open_wait = none
       if waker is :signal(taken) { _ = @unread.remove(taken) }
     }
+    :decided(:version(_, _)) => {}
     :decided(:finish(_)) => @finished = position
   }
 
@@ -135,7 +136,7 @@ fn History.check_decision(self, decision: Decision<Step, Result>, at: Moment) fa
     }
     :wait(wait) => if wait.tasks.any(task => task >= @tasks.size) { fail :unknown_task }
     :wake(waker) => if not @can_wake(waker, at) { fail :impossible }
-    :finish(_) => {}
+    :version(_, _) | :finish(_) => {}
   }
 }
 
