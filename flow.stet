@@ -204,7 +204,11 @@ pub fn Flow.select(
   accepts: pure fn(Signal) -> Bool uses nothing = no_signal,
 ) -> Winner<Result, Signal> fails Suspended | Canceled {
   wait = Wait { tasks: tasks.map(task => task.number), deadline }
-  match @wait_for(wait, hears_signals: true, accepts) {
+  @winner(@wait_for(wait, hears_signals: true, accepts))
+}
+
+fn Flow.winner(self, waker: Waker) -> Winner<Result, Signal> {
+  match waker {
     :task(number) => :task(Task { number }, @history.task_outcome(number) else never)
     :signal(position) => :signal(@history.signal_at(position).1)
     :deadline => :deadline
@@ -212,7 +216,8 @@ pub fn Flow.select(
   }
 }
 
-// Is like `select`, but cancels the tasks that lose, or all of them if the run is canceled.
+// Is like `select`, but cancels the tasks that lose. If the run is canceled, this cancels and
+// settles all of them, and then the first that gave a result anyway is still the winner.
 pub fn Flow.race(
   edit self,
   tasks: [Task],
@@ -220,8 +225,14 @@ pub fn Flow.race(
   accepts: pure fn(Signal) -> Bool uses nothing = no_signal,
 ) -> Winner<Result, Signal> fails Suspended | Canceled {
   winner = @select(tasks, deadline, accepts) catch Canceled(canceled) {
-    for task in tasks { @cancel(task) }
-    fail canceled
+    outcomes = @settle(tasks)
+    var done = List<Size>()
+    for index, task in tasks {
+      if outcomes[index] is :done(_) { done.push(task.number) }
+    }
+
+    if done.is_empty() { fail canceled }
+    return @winner(@next_waker(Wait { tasks: done }, hears_cancel: false))
   }
 
   for task in tasks {

@@ -149,3 +149,11 @@ test "making a canceled wait uncancelable is a mismatch" {
     (edit flow, cake) => flow.uncancelable((edit inner) => sell(edit inner, cake))
   ) fails Mismatch { instead: :refused_cancel, .. }
 }
+
+test "a race in a canceled run still reports a task that went through" {
+  var run = Run {}
+  expect run.give([start(), :cancel], book_one_van).outcome is none
+  var stopped_in_time = copy run
+  expect stopped_in_time.give([stopped(1), stopped(0)], book_one_van).outcome == :canceled
+  expect run.give([stopped(0), done(1, "blue")], book_one_van).outcome == :done("blue")
+}
