@@ -32,7 +32,7 @@ internal fn commands_since<Step: Owned + Copy, Result: Owned + Copy, Signal: Own
   is_asked_again: Bool = false,
 ) -> List<Command<Step, Result, Signal>> {
   var commands = List<Command<Step, Result, Signal>>()
-  for number, task in history.tasks {
+  for task in history.tasks {
     // A run that finishes cancels the tasks that it leaves behind.
     canceled = task.canceled else history.finished
     if task.ended is not none or (canceled else task.started) < since { continue }

@@ -1,0 +1,86 @@
+// A small host for the shop's workflows, which crashes just after it has charged a card. Its
+// storage is a Map and its clock is made up, where yours would be a database and `Clock.now()`.
+
+import durable
+import json
+import ./services { Services }
+import ./shop { Order, Result, Signal, Step, workflow }
+
+type Event = durable.Event<Step, Result, Signal>
+type Input = durable.Input<Step, Result, Signal>
+type Command = durable.Command<Step, Result, Signal>
+type Turn = durable.Turn<Step, Result, Signal>
+
+type Host {
+  now: Moment,
+  services: Services,
+  storage: Map<Text, List<Text>> = Map(),  // Each run's events, as JSON.
+
+  // A crash loses these.
+  queue: Deque<(Text, Command)> = Deque(),
+  timers: Map<Text, Moment> = Map(),
+}
+
+fn Host.load(self, run: Str) -> List<Event> {
+  rows = @storage.get(run) else return []
+  rows.map(row => json.decode<Event>(row))
+}
+
+fn Host.give(edit self, run: Str, inputs: [Input]) {
+  @commit(run, durable.advance(@load(run), inputs, @now, workflow))
+}
+
+// The events are stored first. With several hosts, make (run, event.position) the primary key, and
+// if an insert clashes, drop the turn and give the inputs again.
+fn Host.commit(edit self, run: Str, turn: Turn) {
+  for event in turn.events { @storage.get_or_insert(run, []).push(json.encode(event)) }
+  for command in turn.commands { @queue.push_back((run, command)) }
+  if turn.outcome is some(:done(result)) and not turn.events.is_empty() {
+    @say("{run} is done: {result}")
+  }
+}
+
+fn Host.restart(edit self) {
+  @queue.clear()
+  @timers.clear()
+  for run in @storage.keys() { @commit(run, durable.resume(@load(run), @now, workflow)) }
+}
+
+fn Host.carry_out(edit self, run: Str, command: Command) {
+  match command {
+    :run_step(key, step) => {
+      @say("{key.id()} runs {step}")
+      @give(run, [:ended(key, @services.run(key, step))])
+    }
+    :cancel_step(key, _) => @give(run, [:ended(key, @services.cancel(key))])
+    :deliver(other, inputs) => @give(other, inputs)
+    :wake_at(due) => @timers[run] = due
+  }
+}
+
+// Carries out every command, and skips ahead to the next timer whenever there are none.
+fn Host.work(edit self) {
+  loop {
+    while @queue.pop_front() is some((run, command)) { @carry_out(run, command) }
+    timer = @timers.entry_list().min_by(entry => entry.value) else return
+    _ = @timers.swap_remove(timer.key)
+    @now = max(@now, timer.value)
+    @give(timer.key, [])
+  }
+}
+
+fn Host.say(self, text: Str) { Console.print("hour {(@now - Moment.epoch()) / 1h}: {text}") }
+
+fn main() {
+  var host = Host { now: Moment.epoch(), services: Services(busy_couriers: 1) }
+  host.give("order-1", [:start("order-1", :fulfil(Order { item: "kettle", cents: 2500 }))])
+  host.give("order-2", [:start("order-2", :fulfil(Order { item: "teapot", cents: 1800 }))])
+  host.give("order-1", [:signal("click-1", :confirmed)])
+
+  (_, :run_step(key, charge)) = host.queue.last() else never
+  _ = host.services.run(key, charge)
+  host.say("{key.id()} runs {charge}, and the host crashes before it stores the result")
+  host.restart()
+  host.work()
+  host.say("what really happened: {host.services.effects}")
+}

@@ -1,0 +1,17 @@
+import system { FakeLog, FakeStdout }
+
+test "the card is charged once, although the host crashes" {
+  var stdout = FakeStdout.new()
+  code = with Console = edit stdout, Log = FakeLog.new() { main() }
+  expect code == 0
+  expect stdout.out.utf8_lossy().lines() == [
+    "hour 0: order-1~0 runs charge(2500), and the host crashes before it stores the result",
+    "hour 0: order-1~0 runs charge(2500)",
+    `hour 0: order-1~1~0 runs book_courier("kettle")`,
+    `hour 6: order-1~1~1 runs book_courier("kettle")`,
+    `hour 6: order-1~1 is done: ok("parcel order-1~1~1")`,
+    `hour 6: order-1 is done: ok("parcel order-1~1~1")`,
+    `hour 24: order-2 is done: failed("not confirmed")`,
+    `hour 24: what really happened: [charge(2500), book_courier("kettle")]`,
+  ]
+}
