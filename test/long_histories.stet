@@ -1,0 +1,81 @@
+// Replays histories of about a million events, in each shape, and prints how long that takes. If a
+// replay's time grew with the square of its history, this would take hours.
+
+import durable
+
+type Flow = durable.Flow<Int, Int, Int>
+type Event = durable.Event<Int, Int, Int>
+type Input = durable.Input<Int, Int, Int>
+type Fact = durable.Fact<Int, Int, Int>
+
+const count = 250_000
+
+data WrongOutcome {}
+
+fn one_by_one(edit flow: Flow, size: Int) -> Int {
+  var total = 0
+  for n in 0..size { total += flow.step(n) }
+  total
+}
+
+fn all_at_once(edit flow: Flow, size: Int) -> Int {
+  flow.all(List.filled_by(size, n => flow.start_step(n))).sum()
+}
+
+// The negative signals that come before these are never taken.
+fn add_signals(edit flow: Flow, size: Int) -> Int {
+  var total = 0
+  for _ in 0..size { total += flow.receive(n => n >= 0) }
+  total
+}
+
+fn ended(task: Size) -> Input { :ended(durable.Key { run: "run", task }, :done(task)) }
+
+// Writing this history through `advance` would take a replay for each step.
+fn history_of_steps() -> List<Event> {
+  var facts: List<Fact> = [:received(:start("run", count))]
+  for task in 0..count {
+    facts.push(:decided(:start_step(task, task)))
+    facts.push(:decided(:wait(durable.Wait { tasks: [task] })))
+    facts.push(:received(ended(task)))
+    facts.push(:decided(:wake(:task(task))))
+  }
+
+  List.filled_by(facts.size, position => Event {
+    position,
+    at: Moment.epoch(),
+    fact: facts[position],
+  })
+}
+
+fn timed<E>(
+  title: Str,
+  history: [Event],
+  inputs: [Input],
+  workflow: pure fn(
+    edit Flow,
+    Int,
+  ) -> Int fails durable.Suspended | durable.Canceled | E uses nothing,
+) -> List<Event> {
+  began = Clock.monotonic()
+  turn = durable.advance(history, inputs, Moment.epoch(), workflow)
+  took = Clock.monotonic() - began
+  if turn.outcome != :done(count * (count - 1) / 2) { fail WrongOutcome {} }
+  Console.print(
+    "{title}: {history.size} stored and {turn.events.size} new events in {took.ms()} ms"
+  )
+  history + turn.events
+}
+
+fn main() {
+  start: Input = :start("run", count)
+  _ = timed("steps in turn", history_of_steps(), [], one_by_one)
+
+  started = durable.advance([], [start], Moment.epoch(), all_at_once).events
+  fanned = timed("steps at once", started, List.filled_by(count, ended).reversed(), all_at_once)
+  _ = timed("steps at once", fanned, [], all_at_once)
+
+  signals: List<Input> = List.filled_by(count + 10, n => :signal("{n}", n - 10))
+  added = timed("signals", [], [start] + signals, add_signals)
+  _ = timed("signals", added, [], add_signals)
+}
