@@ -2,7 +2,7 @@
 // a workflow's code.
 
 import json { Json }
-import ./events { Decision, Input, Key }
+import ./events { Decision, Event, Input, Key }
 import ./history { History }
 
 pub type Command<Step, Result, Signal> =
@@ -31,6 +31,44 @@ internal fn commands_since<Step: Owned + Copy, Result: Owned + Copy, Signal: Own
   since: Size,
   is_asked_again: Bool = false,
 ) -> List<Command<Step, Result, Signal>> {
+  require since <= history.events.size
+
+  // A step that has ended or been canceled is never issued.
+  claim every command in result {
+    if command is :run_step(key, _) { is_wanted(history.events, key.task) }
+  }
+
+  // A key is only ever used for the one step that the history has under its number.
+  claim every command in result {
+    if command is :run_step(key, step) {
+      key.run == history.id and every event in history.events {
+        if event.fact is :decided(:start_step(task, started)) and task == key.task {
+          identical(step, started)
+        }
+      }
+    }
+  }
+
+  // Only a step that the workflow asked for, from `since` on, is issued.
+  claim every command in result {
+    if command is :run_step(key, _) {
+      any event in history.events[since..] {
+        event.fact is :decided(:start_step(task, _)) and task == key.task
+      }
+    }
+  }
+
+  // No step that's still wanted is left out.
+  claim every position, event in history.events {
+    if position >= since
+        and event.fact is :decided(:start_step(task, step))
+        and is_wanted(history.events, task) {
+      any command in result {
+        command is :run_step(key, issued) and key.task == task and identical(issued, step)
+      }
+    }
+  }
+
   var commands = List<Command<Step, Result, Signal>>()
   for task in history.tasks {
     // A run that finishes cancels the tasks that it leaves behind.
@@ -67,5 +105,17 @@ fn task_command<Step: Owned + Copy, Result: Owned + Copy, Signal: Owned + Copy>(
       :deliver(key.id(), inputs)
     }
     else => never
+  }
+}
+
+// Nothing in the history has ended the task, canceled it or finished its run.
+spec fn is_wanted<Step, Result, Signal>(events: [Event<Step, Result, Signal>], task: Int) -> Bool {
+  every event in events {
+    match event.fact {
+      :received(:ended(key, _)) => key.task != task
+      :decided(:cancel_task(canceled)) => canceled != task
+      :decided(:finish(_)) => false
+      else => true
+    }
   }
 }

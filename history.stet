@@ -42,6 +42,50 @@ internal type History<Step: Owned + Copy, Result: Owned + Copy, Signal: Owned + 
   internal readonly open_wait: Wait? = none,
   internal readonly finished: Size? = none,
 }
+  claim @events.size >= 1
+  claim every position, event in @events { event.position == position }
+  claim every later, event in @events {
+    every earlier in 0..later { @events[earlier].at <= event.at }
+  }
+
+  // The indexes have every event that they should.
+  claim every position, event in @events {
+    match event.fact {
+      :decided(:start_step(task, _) | :start_child(task, _)) =>
+        task < @tasks.size and @tasks[task].started == position
+      :decided(:cancel_task(task)) => task < @tasks.size and @tasks[task].canceled == position
+      :received(:ended(key, _)) => key.task < @tasks.size and @tasks[key.task].ended == position
+      :decided(:finish(_)) => @finished == position
+      else => true
+    }
+  }
+
+  // And they have nothing else.
+  claim every number, task in @tasks {
+    task.started < @events.size
+      and @events[task.started].fact is :decided(:start_step(named, _) | :start_child(named, _))
+      and named == number
+  }
+
+  claim every number, task in @tasks {
+    if task.canceled is some(position) {
+      position < @events.size
+        and @events[position].fact is :decided(:cancel_task(named))
+        and named == number
+    }
+  }
+
+  claim every number, task in @tasks {
+    if task.ended is some(position) {
+      position < @events.size
+        and @events[position].fact is :received(:ended(key, _))
+        and key.task == number
+    }
+  }
+
+  claim if @finished is some(position) {
+    position < @events.size and @events[position].fact is :decided(:finish(_))
+  }
 
 internal fn History.begin(
   start: Input<Step, Result, Signal>,
@@ -60,12 +104,16 @@ internal fn History.begin(
 
 internal fn History.load(stored: [Event<Step, Result, Signal>]) -> History<Step, Result, Signal>
     fails DamagedHistory {
+  claim if succeeds { identical(result.events[..], stored) }
+
   [Event { position: 0, at, fact: :received(start) }, ..] = stored
     else fail DamagedHistory { position: 0, flaw: :not_a_start }
 
   var history = History.begin(start, at) catch flaw { fail DamagedHistory { position: 0, flaw } }
   history.events.reserve(stored.size)
   for position in 1..stored.size {
+    invariant identical(history.events[..], stored[..position])
+
     history.append(stored[position]) catch flaw { fail DamagedHistory { position, flaw } }
   }
 
@@ -79,6 +127,8 @@ internal fn History.record(edit self, take fact: Fact<Step, Result, Signal>, now
 }
 
 fn History.append(edit self, take event: Event<Step, Result, Signal>) fails Flaw {
+  claim identical(@events, if succeeds { old @events + [old event] } else { old @events })
+
   position = @events.size
   if event.position != position or event.at < @latest_time() { fail :out_of_order }
   match event.fact {
@@ -189,8 +239,46 @@ internal fn History.waker_for(
   hears_cancel: Bool,
   now: Moment,
 ) -> Waker? {
+  require every task in wait.tasks { task < @tasks.size }
+
+  // A task only wins if it's in the race, ended in time, and ended before the other tasks in it.
+  claim if result is some(:task(winner)) {
+    wait.tasks.has(winner)
+      and @tasks[winner].ended is some(position)
+      and (wait.deadline is not some(due) or @events[position].at <= due)
+      and every event in @events[..position] { not ends_one_of(event, wait.tasks) }
+  }
+
+  // The deadline only wins once it has come, and if none of the tasks ended in time.
+  claim if result is some(:deadline) {
+    wait.deadline is some(due)
+      and due <= max(now, @events[@events.size - 1].at)
+      and every event in @events {
+        if ends_one_of(event, wait.tasks) { event.at > due }
+      }
+  }
+
+  // The wait only goes on if no task has ended, and the deadline hasn't come.
+  claim if result is none {
+    (wait.deadline is not some(due) or now < due)
+      and every event in @events { not ends_one_of(event, wait.tasks) }
+  }
+
   var arrivals = List<Arrival>()
-  for task in wait.tasks {
+  for index, task in wait.tasks {
+    invariant every arrival in arrivals {
+      arrival.waker is :task(ended)
+        and wait.tasks.has(ended)
+        and @tasks[ended].ended == arrival.position
+        and arrival.at == @events[arrival.position].at
+    }
+
+    invariant every earlier in wait.tasks[..index] {
+      if @tasks[earlier].ended is some(position) {
+        any arrival in arrivals { arrival.position == position }
+      }
+    }
+
     if @tasks[task].ended is some(position) { arrivals.push(@arrival(position, :task(task))) }
   }
 
@@ -200,6 +288,13 @@ internal fn History.waker_for(
   }
 
   first_waker(arrivals, wait.deadline, max(now, @latest_time()))
+}
+
+spec fn ends_one_of<Step, Result, Signal>(
+  event: Event<Step, Result, Signal>,
+  tasks: [Size],
+) -> Bool {
+  event.fact is :received(:ended(key, _)) and tasks.has(key.task)
 }
 
 fn History.arrival(self, position: Size, waker: Waker) -> Arrival {
