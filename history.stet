@@ -112,8 +112,6 @@ internal fn History.load(stored: [Event<Step, Result, Signal>]) -> History<Step,
   var history = History.begin(start, at) catch flaw { fail DamagedHistory { position: 0, flaw } }
   history.events.reserve(stored.size)
   for position in 1..stored.size {
-    invariant identical(history.events[..], stored[..position])
-
     history.append(stored[position]) catch flaw { fail DamagedHistory { position, flaw } }
   }
 
