@@ -86,3 +86,15 @@ test "a retired marker suits runs with and without it, but not other versions" {
   expect fresh.resume(retired).commands == [:run_step(key(1), "add spice")]
   expect other.resume(retired) fails Mismatch { position: 5, .. }
 }
+
+test "a workflow that has caught its suspension records no marker" {
+  var run = Run {}
+  turn = run.give([start()], (edit flow, cake) => {
+    _ = flow.step("mix") catch _ {}
+    flow.retire_version("rest") catch _ {}
+    _ = flow.version("spice") catch _ {}
+    cake
+  })
+
+  expect turn.events.last()?.fact is some(:decided(:wait(_)))
+}

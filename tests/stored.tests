@@ -1,0 +1,67 @@
+// What outlives a release: the JSON of a stored history, and the reports that an operator reads.
+
+import durable { BadInput, DamagedHistory, NotStarted }
+import json
+import ./helpers { Event, Flow, Mismatch, Run, done, hour, signal, start, stopped }
+
+fn everything(edit flow: Flow, cake: Text) -> Text {
+  _ = flow.version("icing")
+  _ = flow.race([flow.start_step("mix"), flow.start_child("ice")])
+  _ = flow.receive(_ => true)
+  flow.sleep(1h)
+  _ = flow.receive(_ => true)
+  cake
+}
+
+// Users have histories like this one in storage, so it must never need editing.
+const stored = [
+  `{"position":0,"at":"1970-01-01T00:00:00.000Z","fact":{"received":{"start":["run","cake"]}}}`,
+  `{"position":1,"at":"1970-01-01T00:00:00.000Z","fact":{"decided":{"version":["icing",1]}}}`,
+  `{"position":2,"at":"1970-01-01T00:00:00.000Z","fact":{"decided":{"start_step":[0,"mix"]}}}`,
+  `{"position":3,"at":"1970-01-01T00:00:00.000Z","fact":{"decided":{"start_child":[1,"ice"]}}}`,
+  `{"position":4,"at":"1970-01-01T00:00:00.000Z","fact":{"decided":{"wait":{"tasks":[0,1]}}}}`,
+  `{"position":5,"at":"1970-01-01T00:00:00.000Z","fact":{"received":{"ended":[{"run":"run","task":0},{"done":"batter"}]}}}`,
+  `{"position":6,"at":"1970-01-01T00:00:00.000Z","fact":{"received":{"ended":[{"run":"run","task":1},"canceled"]}}}`,
+  `{"position":7,"at":"1970-01-01T00:00:00.000Z","fact":{"received":{"signal":["go","go"]}}}`,
+  `{"position":8,"at":"1970-01-01T00:00:00.000Z","fact":{"decided":{"wake":{"task":0}}}}`,
+  `{"position":9,"at":"1970-01-01T00:00:00.000Z","fact":{"decided":{"cancel_task":1}}}`,
+  `{"position":10,"at":"1970-01-01T00:00:00.000Z","fact":{"decided":{"wait":{"tasks":[]}}}}`,
+  `{"position":11,"at":"1970-01-01T00:00:00.000Z","fact":{"decided":{"wake":{"signal":7}}}}`,
+  `{"position":12,"at":"1970-01-01T00:00:00.000Z","fact":{"decided":{"wait":{"tasks":[],"deadline":"1970-01-01T01:00:00.000Z"}}}}`,
+  `{"position":13,"at":"1970-01-01T01:00:00.000Z","fact":{"decided":{"wake":"deadline"}}}`,
+  `{"position":14,"at":"1970-01-01T01:00:00.000Z","fact":{"decided":{"wait":{"tasks":[]}}}}`,
+  `{"position":15,"at":"1970-01-01T01:00:00.000Z","fact":{"received":"cancel"}}`,
+  `{"position":16,"at":"1970-01-01T01:00:00.000Z","fact":{"decided":{"wake":"cancel"}}}`,
+  `{"position":17,"at":"1970-01-01T01:00:00.000Z","fact":{"decided":{"finish":"canceled"}}}`,
+]
+
+test "a history is written as it always was, and still replays" {
+  var run = Run {}
+  run.give([start()], everything)
+  run.give([done(0, "batter"), stopped(1), signal("go")], everything)
+  run.now = hour(1)
+  run.give([], everything)
+  run.give([:cancel], everything)
+  expect run.history.map(event => json.encode(event)) == stored.map(row => Text(row))
+
+  turn = durable.resume(stored.map(row => json.decode<Event>(row)), hour(2), everything)
+  expect turn.events.is_empty() and turn.outcome == :canceled
+}
+
+test "a refusal says what's wrong, and where" {
+  expect "{NotStarted {}}" == "the run hasn't been started"
+  expect "{BadInput { index: 2, flaw: :unknown_task }}"
+    == "input 2 is refused: it names a task that this run hasn't started"
+  expect "{DamagedHistory { position: 7, flaw: :out_of_order }}"
+    == "the history is damaged at event 7: its position or its time is out of order"
+
+  signaled = Mismatch { position: 4, recorded: :wake(:signal(2)), instead: :refused_signal }
+  expect "{signaled}"
+    == `event 4 of the history is {"wake":{"signal":2}}, but the code doesn't accept that signal`
+  canceled = Mismatch { position: 4, recorded: :wake(:cancel), instead: :refused_cancel }
+  expect "{canceled}"
+    == `event 4 of the history is {"wake":"cancel"}, but the code can't be canceled there`
+  marked = Mismatch { position: 1, recorded: :version("a", 2), instead: :refused_version("a", 2) }
+  expect "{marked}"
+    == `event 1 of the history is {"version":["a",2]}, but the code has no version 2 of "a"`
+}
