@@ -49,6 +49,41 @@ pub type Decision<Step, Result> =
 
 pub Decision<Step: Json, Result: Json> is Json
 
+// These two encode just the user's values. Generic code that encodes a whole Decision leaves guards
+// in json unproved, and then a program can't add the package cleanly.
+internal fn Decision.matches<Step: Equal + Json, Result: Equal + Json>(
+  self,
+  other: Decision<Step, Result>,
+) -> Bool {
+  match (self, other) {
+    (:start_step(a, step), :start_step(b, other_step))
+      | (:start_child(a, step), :start_child(b, other_step)) => a == b and is_same(step, other_step)
+    (:finish(:done(result)), :finish(:done(other_result))) => is_same(result, other_result)
+    else => self == other
+  }
+}
+
+// Says what a run does, as in "cancels task 2".
+internal fn Decision.describe<Step: Json, Result: Json>(self) -> Text {
+  match self {
+    :start_step(task, step) => "starts task {task} as the step {json.encode(step)}"
+    :start_child(task, step) => "starts task {task} as the child {json.encode(step)}"
+    :cancel_task(task) => "cancels task {task}"
+    :wait(wait) => {
+      tasks = if wait.tasks.is_empty() { "" } else { " for tasks {wait.tasks}" }
+      until = if wait.deadline is some(due) { " until {due}" } else { "" }
+      "waits{tasks}{until}"
+    }
+    :wake(:task(task)) => "is woken by task {task}"
+    :wake(:signal(position)) => "takes the signal at event {position}"
+    :wake(:deadline) => "is woken by its deadline"
+    :wake(:cancel) => "is canceled"
+    :version(change, number) => "follows version {number} of {json.quote(change)}"
+    :finish(:done(result)) => "finishes with {json.encode(result)}"
+    :finish(:canceled) => "finishes as canceled"
+  }
+}
+
 pub type Fact<Step, Result, Signal> =
   | received(Input<Step, Result, Signal>)
   | decided(Decision<Step, Result>)

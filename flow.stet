@@ -2,7 +2,7 @@
 // as a new one if there are none left.
 
 import json { Json }
-import ./events { Decision, Key, Outcome, Wait, Waker, is_same }
+import ./events { Decision, Key, Outcome, Wait, Waker }
 import ./history { History }
 
 // How a call leaves a workflow that can't go on yet. Let it pass. Catching it gains nothing, since
@@ -30,13 +30,13 @@ pub data Mismatch<Step, Result> {
 Mismatch<Step: Json, Result: Json> is Shown {
   fn text(self) -> Text {
     instead = match @instead {
-      :decided(decision) => "asks for {json.encode(decision)}"
+      :decided(decision) => decision.describe()
       :refused_signal => "doesn't accept that signal"
       :refused_cancel => "can't be canceled there"
       :refused_version(change, number) => "has no version {number} of {json.quote(change)}"
     }
 
-    "event {@position} of the history is {json.encode(@recorded)}, but the code {instead}"
+    "at event {@position} the run {@recorded.describe()}, but the code {instead}"
   }
 }
 
@@ -348,7 +348,7 @@ fn Flow.finish(edit self, take outcome: Outcome<Result>) {
 fn Flow.decide(edit self, take decision: Decision<Step, Result>) fails Suspended {
   if @is_suspended { fail Suspended {} }
   match @next_decision() {
-    some(position) => if not is_same(@history.decision_at(position), decision) {
+    some(position) => if not @history.decision_at(position).matches(decision) {
       @depart(position, :decided(decision))
     }
     none => @record(decision)

@@ -54,8 +54,8 @@ test "changed code is told of its first mismatch" {
     (edit flow, cake) => flow.step("fry {flow.step("mix {cake}")}"),
   ) catch Mismatch(mismatch) {
     expect "{mismatch}"
-      == `event 5 of the history is {"start_step":[1,"bake batter"]}, `
-        + `but the code asks for {"start_step":[1,"fry batter"]}`
+      == `at event 5 the run starts task 1 as the step "bake batter", `
+        + `but the code starts task 1 as the step "fry batter"`
     return
   }
 
@@ -107,11 +107,15 @@ test "a workflow's own failure reaches the host, unless it stands in for a wait"
 
 fn echo(edit flow: durable.Flow<F64, F64, Text>, reading: F64) -> F64 { flow.step(reading) }
 
-test "a NaN in a step matches its stored copy" {
+test "a NaN in a step or a result matches its stored copy" {
   turn = durable.advance([], [:start("run", 0.0 / 0.0)], Moment.epoch(), echo)
   stored = json.decode<List<durable.Event<F64, F64, Text>>>(json.encode(turn.events))
   expect durable.advance(stored, [:ended(key(0), :done(1.5))], Moment.epoch(), echo).outcome
     == :done(1.5)
+
+  finished = stored
+    + durable.advance(stored, [:ended(key(0), :done(0.0 / 0.0))], Moment.epoch(), echo).events
+  expect durable.resume(finished, Moment.epoch(), echo).is_settled
 }
 
 test "resuming issues just the steps that have no result, under the same keys" {

@@ -57,11 +57,23 @@ test "a refusal says what's wrong, and where" {
 
   signaled = Mismatch { position: 4, recorded: :wake(:signal(2)), instead: :refused_signal }
   expect "{signaled}"
-    == `event 4 of the history is {"wake":{"signal":2}}, but the code doesn't accept that signal`
+    == `at event 4 the run takes the signal at event 2, but the code doesn't accept that signal`
   canceled = Mismatch { position: 4, recorded: :wake(:cancel), instead: :refused_cancel }
-  expect "{canceled}"
-    == `event 4 of the history is {"wake":"cancel"}, but the code can't be canceled there`
+  expect "{canceled}" == `at event 4 the run is canceled, but the code can't be canceled there`
   marked = Mismatch { position: 1, recorded: :version("a", 2), instead: :refused_version("a", 2) }
   expect "{marked}"
-    == `event 1 of the history is {"version":["a",2]}, but the code has no version 2 of "a"`
+    == `at event 1 the run follows version 2 of "a", but the code has no version 2 of "a"`
+}
+
+fn report(recorded: durable.Decision<Text, Text>, instead: durable.Decision<Text, Text>) -> Text {
+  "{Mismatch { position: 3, recorded, instead: :decided(instead) }}"
+}
+
+test "a mismatch describes both decisions" {
+  expect report(:start_child(0, "ice"), :finish(:done("cake")))
+    == `at event 3 the run starts task 0 as the child "ice", but the code finishes with "cake"`
+  expect report(:cancel_task(1), :finish(:canceled))
+    == "at event 3 the run cancels task 1, but the code finishes as canceled"
+  expect report(:wait(durable.Wait { tasks: [0, 1] }), :wait(durable.Wait { deadline: hour(1) }))
+    == "at event 3 the run waits for tasks [0, 1], but the code waits until 1970-01-01T01:00:00.000Z"
 }
