@@ -16,3 +16,18 @@
 5. A run that passed a point before it had a version marker keeps the old path.
 6. A race goes to whatever arrived first, and a timer never fires early.
 7. A canceled run learns how the steps that it was waiting for really ended, so it can undo them.
+
+## Other rules
+- An input arrives at the `now` of the call that gives it. A host that's catching up on a queue can
+  pass each input's own time, so that an outage doesn't cost it a race.
+- If the host's clock goes back, a run's time stands still until the clock has caught up.
+- After a sleep, `flow.now` is when the run really woke, which may be after the deadline.
+- A step that ran twice keeps its first result, and so does a signal's id its first signal.
+- A result for a task that was reported as canceled is refused, since nobody would undo it.
+- A host can't put `~` in a run's id. A child's id is its key, such as `order-7~2`.
+- Inputs that come after a run has finished are still recorded, and a finished run is still replayed.
+- Every wait is recorded with its tasks and its deadline, so changing either is a mismatch. A test
+  for signals is only a mismatch if it refuses a signal that the run took.
+- Two steps or results match if they're equal or have the same JSON, so a NaN matches itself.
+- A workflow's own failure goes to the host even in the middle of a replay, and doesn't end the run.
+- A wait that takes signals and is being decided looks through the unread ones. Replaying it doesn't.

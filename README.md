@@ -1,2 +1,110 @@
 # durable
-Workflows that resume after a crash, by replaying an ordinary function against its stored history.
+Workflows that resume after a crash. A workflow is an ordinary function. On each call the package replays it against its stored history until it needs something that hasn't happened yet, and returns events to store and commands to carry out. You bring the types for steps, results and signals, the storage and the time. The package uses no ports.
+
+Add it with `stet add PATH/TO/durable my/durable`. This whole program runs a laboratory's analysis:
+
+```stet
+import json { Json }
+import my/durable
+
+type Step = analyze(samples: List<Text>) | sequence(sample: Text)
+type Result = reading(Int) | report(total: Int) | rejected
+type Signal = approve | reject
+Step is Json
+Result is Json
+Signal is Json
+
+type Flow = durable.Flow<Step, Result, Signal>
+data Unexpected {}
+
+// A run is started with a step, and ends with a result.
+fn analysis(edit flow: Flow, step: Step) -> Result {
+  :analyze(samples) = step else fail Unexpected {}
+  tasks = samples.map(sample => flow.start_step(:sequence(sample)))
+  var total = 0
+  for result in flow.all(tasks) {
+    :reading(count) = result else fail Unexpected {}
+    total += count
+  }
+
+  verdict = flow.receive_until(flow.now + 7 * 24h, _ => true)
+  if verdict == :approve { :report(total) } else { :rejected }
+}
+
+fn main() {
+  var history = List<durable.Event<Step, Result, Signal>>()  // This would be in your database.
+  var inputs: List<durable.Input<Step, Result, Signal>> = [:start("batch-1", :analyze(["a", "b"]))]
+  while not inputs.is_empty() {
+    turn = durable.advance(history, inputs, Clock.now(), analysis)
+    history.extend(turn.events)  // Store the events before you carry out the commands.
+    inputs.clear()
+    for command in turn.commands {
+      match command {
+        :run_step(key, _) | :cancel_step(key, _) => inputs.push(:ended(key, :done(:reading(21))))
+        :wake_at(_) => inputs.push(:signal("review-1", :approve))  // A reviewer answers in time.
+        :deliver(_, _) => panic("this workflow has no children")
+      }
+    }
+  }
+
+  // After a crash, this returns the commands that are still needed.
+  turn = durable.resume(history, Clock.now(), analysis)
+  if turn.outcome is some(:done(result)) { Console.print("{result}") }  // report(42)
+}
+```
+
+demo/ is a fuller start: a shop's order fulfilment, with a child workflow, retries and a refund, on a host that has timers and crashes. Build it with `stet build demo/main.stet -o shop`.
+
+## Writing a workflow
+| Call on `flow` | What it does |
+|-|-|
+| `step(step)`, `child(step)` | Has a worker, or another run, carry out the step, and returns its result |
+| `start_step(step)`, `start_child(step)` | Returns a Task without waiting |
+| `wait(task)`, `all(tasks)` | Waits for results |
+| `settle(tasks)` | Waits for each task to be `:done(result)` or `:canceled` |
+| `sleep(duration)`, `sleep_until(moment)` | Waits for a timer |
+| `receive(accepts)`, `receive_until(deadline, accepts)` | Takes the oldest signal that passes the test. Signals are kept until they're taken |
+| `select(tasks, deadline, accepts)` | Returns whichever came first: `:task(task, outcome)`, `:signal(signal)` or `:deadline`. The last two arguments are optional |
+| `race(tasks, deadline, accepts)` | The same, and cancels the tasks that lose |
+| `cancel(task)` | Asks for a task to be stopped. It may be too late, and `settle` tells |
+| `uncancelable((edit flow2) => …)` | Runs a part that canceling the run doesn't stop, such as a refund |
+| `version(change, newest, oldest)`, `retire_version(change, number)` | See "Changing a workflow" |
+| `now`, `is_canceled`, `id()`, `key(task)` | What a replay can safely know |
+
+- **Suspending.** A call that has to wait fails with `Suspended`, which you let pass. Catching it can't harm the history, but a `loop` that retries on `catch _` would never end. A step that goes wrong should say so in its result.
+- **Determinism.** The compiler refuses a workflow that uses the clock, random numbers or any other port. Do those in a step.
+- **Composing.** Pass `edit flow` to your own functions. To run sequences of steps side by side, make them children.
+- **Canceling.** When a run gets the input `:cancel`, a sleep, a `receive` or a `select` fails with `Canceled`. The other waits first cancel their tasks and see how they end, so `step` still returns a result that couldn't be stopped. From then on, starting a task or waiting for something new fails with `Canceled`, except inside `uncancelable`. A workflow that lets `Canceled` out ends as `:canceled`. A run that finishes cancels the tasks that it leaves behind.
+
+## Writing a host
+Call `advance(history, inputs, now, workflow)` whenever something happens to a run. The inputs are `:start(id, step)`, `:ended(key, outcome)`, `:signal(id, signal)` and `:cancel`, and repeating one is harmless.
+
+1. **Append `turn.events`,** but only if nobody else has appended since you loaded the history. A primary key of the run and `event.position` does that. If somebody has, drop the turn and call again. Events, inputs and commands are all `Json`.
+2. **Then carry out `turn.commands`.**
+3. **After a crash,** or a write whose fate you don't know, call `resume` for each run that wasn't `is_settled`, and treat its turn the same way. `advance` returns just the new commands, and `resume` returns all that are still needed.
+
+| Command | What to do |
+|-|-|
+| `:run_step(key, step)` | Run it, and give the run `:ended(key, :done(result))`. It may have run just before a crash, so use `key.id()` to spot a duplicate |
+| `:cancel_step(key, step)` | Answer `:ended(key, :canceled)` if the step has had no effect and never will. Otherwise treat it as `:run_step` |
+| `:deliver(run, inputs)` | Give those inputs to that run, whose history may be empty. This starts and cancels children, and tells their parents |
+| `:wake_at(moment)` | Call `advance` then, with no inputs |
+
+A finished run has an `outcome`, and hands back its `unread_signals`. If a call fails, with `Mismatch`, `DamagedHistory`, `NotStarted`, `BadInput` or the workflow's own failure, there's nothing to store or do, and the run hasn't received the inputs.
+
+Each call replays the whole history, at about 0.1 s for a million events, apart from loading them. A step takes four. So pass inputs in batches where you can, and split very long work among children.
+
+## Changing a workflow
+Code that departs from a history fails with a `Mismatch`, which has the position of the first difference, what's recorded there and what the code did. To try new code before you deploy it, call `resume` on stored histories and discard the turns.
+
+To add a step, put it under `if flow.version("fraud check") >= 1 { … }`. Runs that have already passed that point get 0, and the rest get 1 for good. For a further change there, pass `newest: 2`. Once the runs on the old path are settled, drop that path and write `flow.retire_version("fraud check")`. Delete that too when the runs that have the marker are settled.
+
+## What's proved, and what's tested
+Proved, for the demo's types and for Int:
+- A history that loads holds exactly the stored events, and adding an event changes no earlier one.
+- The steps to run that are worked out from a history are exactly its wanted ones: never a step that has a result or was canceled, and after a crash, every other. Each has the key and the step that the history recorded.
+- When a wait is decided, a task only wins if it ended in time and before the race's other tasks. A deadline only wins once it has come, and if no task ended in time. Nothing is left waiting on a task that has ended or a deadline that has passed.
+
+Checked on every call: that the stored events are in order and fit together, and that each of the workflow's decisions is the one recorded.
+
+Only tested: that a resumed run makes the same decisions, how `advance` and `resume` join the proved parts, signals and their place in a race, canceling, children, versions, mismatch reports, and that `key.id()` tells steps apart. Besides examples, generated workflows are resumed from every point of their histories, and the demo's shop is run by several hosts at once that crash in the middle of writes.

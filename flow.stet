@@ -6,7 +6,7 @@ import ./events { Decision, Key, Outcome, Wait, Waker }
 import ./history { History }
 
 // How a call leaves a workflow that can't go on yet. Let it pass. Catching it gains nothing, since
-// every later call fails with it too, and what the workflow returns is ignored.
+// nothing more is recorded, and what the workflow returns is ignored.
 pub type Suspended {}
 
 // The run was canceled, or a task was whose result it needed. If this leaves the workflow, the run
@@ -196,7 +196,7 @@ pub fn Flow.receive_until(
 }
 
 // Waits for whichever happens first: a task ends, a signal passes the test, or the deadline comes.
-// The other tasks keep running.
+// The other tasks keep running. A task that has ended wins again, so a loop has to leave it out.
 pub fn Flow.select(
   edit self,
   tasks: [Task],
@@ -339,6 +339,7 @@ fn Flow.next_waker(
   waker
 }
 
+// The default test, which is public because a caller has to be able to name a default.
 pub fn no_signal<Signal>(_signal: Signal) -> Bool { false }
 
 fn Flow.finish(edit self, take outcome: Outcome<Result>) {
