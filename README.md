@@ -100,11 +100,11 @@ Code that departs from a history fails with a `Mismatch`, which has the position
 To add a step, put it under `if flow.version("fraud check") >= 1 { … }`. Runs that have already passed that point get 0, and the rest get 1 for good. For a further change there, pass `newest: 2`. Once the runs on the old path are settled, drop that path and write `flow.retire_version("fraud check")`. Delete that too when the runs that have the marker are settled.
 
 ## What's proved, and what's tested
-Proved, for the demo's types and for Int:
+Proved, at the demo's types:
 - A history that loads holds exactly the stored events, and adding an event changes no earlier one.
 - The steps to run that are worked out from a history are exactly its wanted ones: never a step that has a result or was canceled, and after a crash, every other. Each has the key and the step that the history recorded.
 - When a wait is decided, a task only wins if it ended in time and before the race's other tasks. A deadline only wins once it has come, and if no task ended in time. Nothing is left waiting on a task that has ended or a deadline that has passed.
 
 Checked on every call: that the stored events are in order and fit together, and that each of the workflow's decisions is the one recorded.
 
-Only tested: that a resumed run makes the same decisions, how `advance` and `resume` join the proved parts, signals and their place in a race, canceling, children, versions, mismatch reports, and that `key.id()` tells steps apart. Besides examples, generated workflows are resumed from every point of their histories, and the demo's shop is run by several hosts at once that crash in the middle of writes.
+Only tested: that a sound history always loads, that a resumed run makes the same decisions, how `advance` and `resume` join the proved parts, signals and their place in a race, canceling, children, versions, mismatch reports, and that `key.id()` tells steps apart. Besides examples, generated workflows are resumed from every point of their histories, and the demo's shop is run by several hosts at once that crash in the middle of writes.
