@@ -1,187 +1,8 @@
-// Runs generated workflows on generated schedules, and judges each turn by plain searches of the
-// history that share no code with the package.
+// What holds of every generated workflow, on every schedule.
 
-import durable { Canceled, Task }
-import ./helpers { Event, Flow, Input, Run, done, key, start, stopped }
-
-type Color = red | blue
-type Hours = Int where 0 <= it <= 3
-type Pick = Int where 0 <= it <= 5
-
-// One line of a workflow. A Pick chooses among the tasks that have been started.
-type Line =
-  | step
-  | start_step
-  | start_child
-  | cancel(Pick)
-  | settle(Pick, Pick)
-  | sleep(Hours)
-  | receive(Color, Hours)
-  | select(Pick, Pick, Color, Hours?)
-  | race(Pick, Pick, Color, Hours?)
-  | version(Color)
-  | undo
-
-type Lines = List<Line> where it.size <= 12
-
-// Everything that the workflow has seen goes into its next step and its result, so a replay that
-// sees anything else is a mismatch.
-fn interpret(edit flow: Flow, lines: [Line]) -> Text {
-  var tasks = [flow.start_step("first"), flow.start_child("second")].list(), seen = ""
-  for line in lines {
-    news = perform(edit flow, line, edit tasks, seen) catch Canceled(_) { "canceled" }
-    seen = "{seen} {news} at {flow.now}"
-  }
-
-  seen
-}
-
-fn perform(edit flow: Flow, line: Line, edit tasks: List<Task>, seen: Str) -> Text {
-  match line {
-    :step => return flow.step(seen)
-    :start_step => tasks.push(flow.start_step(seen))
-    :start_child => tasks.push(flow.start_child(seen))
-    :cancel(a) => flow.cancel(tasks[a % tasks.size])
-    :settle(a, b) => return "{flow.settle(two_of(tasks, a, b)).map(outcome => outcome.name)}"
-    :sleep(hours) => flow.sleep(hours * 1h)
-    :receive(color, hours) => {
-      return flow.receive_until(flow.now + hours * 1h, text => text.starts_with(color.name)) else ""
-    }
-    :select(a, b, color, hours) | :race(a, b, color, hours) => {
-      pair = two_of(tasks, a, b)
-      due = hours.map(count => flow.now + count * 1h)
-      winner = if line is :race(_, _, _, _) {
-        flow.race(pair, due, text => text.starts_with(color.name))
-      } else {
-        flow.select(pair, due, text => text.starts_with(color.name))
-      }
-
-      return match winner {
-        :task(task, outcome) => "{flow.key(task).id()} {outcome.name}"
-        :signal(text) => text
-        :deadline => "deadline"
-      }
-    }
-    :version(color) => return "{flow.version(color.name)}"
-    :undo => return flow.uncancelable((edit inner) => inner.step(seen))
-  }
-
-  ""
-}
-
-fn two_of(tasks: [Task], a: Pick, b: Pick) -> List<Task> {
-  [tasks[a % tasks.size], tasks[b % tasks.size]]
-}
-
-type Action =
-  | finish(Pick)
-  | stop(Pick)
-  | signal(Color)
-  | cancel
-  | pass(Hours)
-  | clock_goes_back
-  | turn
-  | crash(kept: Pick)  // Only this many of the turn's events are stored.
-
-type Actions = List<Action> where it.size <= 30
-
-fn has_ended(history: [Event], task: Size) -> Bool { ending_of(history, task) is not none }
-
-fn ending_of(history: [Event], task: Size) -> Event? {
-  history.first_where(event => event.fact is :received(:ended(ended, _)) and ended.task == task)
-}
-
-fn open_tasks(history: [Event]) -> List<Size> {
-  history.filter_map(event => {
-    :decided(:start_step(task, _) | :start_child(task, _)) = event.fact else return none
-    if has_ended(history, task) { none } else { task }
-  })
-}
-
-// The command for each open task, as a host that had lost them all would need.
-fn task_commands(history: [Event]) -> List<durable.Command<Text, Text, Text>> {
-  history.filter_map(event => {
-    :decided(:start_step(task, step) | :start_child(task, step)) = event.fact else return none
-    if has_ended(history, task) { return none }
-    is_canceled = history.any(other => {
-      other.fact == :decided(:cancel_task(task)) or other.fact is :decided(:finish(_))
-    })
-
-    if event.fact is :decided(:start_step(_, _)) {
-      return if is_canceled { :cancel_step(key(task), step) } else { :run_step(key(task), step) }
-    }
-
-    begin: Input = :start_child(key(task), step)
-    :deliver("run~{task}", if is_canceled { [begin, :cancel].list() } else { [begin].list() })
-  })
-}
-
-// Each wait is won by something that arrived in time, and that none of its tasks came before.
-fn expect_fair_waits(history: [Event], now: Moment) {
-  for event in history {
-    :decided(:wait(wait)) = event.fact else continue
-    wake = history[event.position + 1..].first_where(later => later.fact is :decided(_))
-    known = history[..wake?.position else history.size]
-    endings = wait.tasks.filter_map(task => ending_of(known, task))
-    winner: Event? = match wake?.fact {
-      some(:decided(:wake(:task(task)))) => ending_of(known, task) else never
-      some(:decided(:wake(:signal(position)))) => known[position]
-      some(:decided(:wake(:cancel))) =>
-        known.first_where(it => it.fact is :received(:cancel)) else never
-      else => none
-    }
-
-    if winner is some(first) {
-      expect endings.all(ending => ending.position >= first.position)
-      expect wait.deadline is not some(due) or first.at <= due
-    } else if wake is some(woken) {
-      due = wait.deadline else never
-      expect due <= woken.at and endings.all(ending => ending.at > due)
-    } else {
-      expect endings.is_empty() and (wait.deadline is not some(due) or now < due)
-    }
-  }
-}
-
-// Takes a turn, and checks that it issues exactly the commands that have newly become needed.
-fn take_turn(edit run: Run, inputs: [Input], lines: [Line]) {
-  before = task_commands(run.history)
-  turn = run.give(inputs, (edit flow, _) => interpret(edit flow, lines))
-  expect turn.commands.filter(command => command is not :wake_at(_))
-    == task_commands(run.history).filter(command => not before.has(command))
-  expect turn.is_settled == (turn.outcome is not none and open_tasks(run.history).is_empty())
-  expect_fair_waits(run.history, run.now)
-}
-
-fn play(lines: [Line], actions: [Action]) -> Run {
-  var run = Run {}, inputs = List<Input>()
-  take_turn(edit run, [start()], lines)
-  for index, action in actions + [:turn] {
-    match action {
-      :finish(pick) | :stop(pick) => {
-        open = open_tasks(run.history).filter(task => not inputs.has(stopped(task)))
-        if open.is_empty() { continue }
-        task = open[pick % open.size]
-        inputs.push(if action is :stop(_) { stopped(task) } else { done(task, "r{index}") })
-      }
-      :signal(color) => inputs.push(:signal("{index}", "{color.name} {index}"))
-      :cancel => inputs.push(:cancel)
-      :pass(hours) => run.now += hours * 1h
-      :clock_goes_back => run.now -= 1h
-      :turn => take_turn(edit run, replace(edit inputs, []), lines)
-      :crash(kept) => {
-        size = run.history.size
-        take_turn(edit run, inputs, lines)
-        run.history.truncate(size + kept)
-        turn = run.resume((edit flow, _) => interpret(edit flow, lines))
-        expect turn.commands.filter(command => command is not :wake_at(_))
-          == task_commands(run.history)
-      }
-    }
-  }
-
-  run
-}
+import durable
+import ./generated { Actions, Line, Lines, Pick, interpret, open_tasks, play, take_turn }
+import ./helpers { done }
 
 test "from every point of a history, resuming makes the decisions that came next" (
   lines: Lines,
@@ -201,7 +22,11 @@ test "every run settles once it's given all that it waits for" (lines: Lines, ac
   var run = play(lines, actions)
   for _ in 0..=2 * lines.size {
     run.now += 50h
-    take_turn(edit run, open_tasks(run.history).map(task => done(task, "")), lines)
+    take_turn(
+      edit run,
+      open_tasks(run.history).map(task => done(task, "")),
+      (edit flow, _) => interpret(edit flow, lines),
+    )
   }
 
   turn = run.resume((edit flow, _) => interpret(edit flow, lines))
