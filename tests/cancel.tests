@@ -157,3 +157,14 @@ test "a race in a canceled run still reports a task that went through" {
   expect stopped_in_time.give([stopped(1), stopped(0)], book_one_van).outcome == :canceled
   expect run.give([stopped(0), done(1, "blue")], book_one_van).outcome == :done("blue")
 }
+
+fn first_van(edit flow: Flow, _cake: Text) -> Text {
+  vans = [flow.start_step("book red"), flow.start_step("book blue")]
+  if flow.race(vans) is :task(_, :done(booking)) { booking } else { "no van" }
+}
+
+test "if two tasks of a canceled race went through, the one that ended first wins" {
+  var run = Run {}
+  run.give([start(), :cancel], first_van)
+  expect run.give([done(1, "blue"), done(0, "red")], first_van).outcome == :done("blue")
+}

@@ -23,16 +23,18 @@ pub type Line =
   | race(Pick, Pick, Color, Hours?)
   | version(Color)
   | undo
+  | uncancelable(Line)
 
 pub type Lines = List<Line> where it.size <= 12
 
 // Everything that the workflow has seen goes into its next step and its result, so a replay that
-// sees anything else is a mismatch.
-pub fn interpret(edit flow: Flow, lines: [Line]) -> Text {
+// sees anything else is a mismatch. If it `is_traced`, a marker after each line says what that saw.
+pub fn interpret(edit flow: Flow, lines: [Line], is_traced: Bool = false) -> Text {
   var tasks = [flow.start_step("first"), flow.start_child("second")].list(), seen = ""
-  for line in lines {
+  for index, line in lines {
     news = perform(edit flow, line, edit tasks, seen) catch Canceled(_) { "canceled" }
     seen = "{seen} {news} at {flow.now}"
+    if is_traced { _ = flow.version("line {index}: {news} at {flow.now}") }
   }
 
   seen
@@ -44,7 +46,11 @@ fn perform(edit flow: Flow, line: Line, edit tasks: List<Task>, seen: Str) -> Te
     :start_step => tasks.push(flow.start_step(seen))
     :start_child => tasks.push(flow.start_child(seen))
     :cancel(a) => flow.cancel(tasks[a % tasks.size])
-    :settle(a, b) => return "{flow.settle(two_of(tasks, a, b)).map(outcome => outcome.name)}"
+    :settle(a, b) => {
+      pair = two_of(tasks, a, b)
+      outcomes = flow.settle(pair)
+      return "{flow.key(pair[0]).id()} {outcomes[0]}, {flow.key(pair[1]).id()} {outcomes[1]}"
+    }
     :sleep(hours) => flow.sleep(hours * 1h)
     :receive(color, hours) => {
       return flow.receive_until(flow.now + hours * 1h, text => text.starts_with(color.name)) else ""
@@ -59,13 +65,15 @@ fn perform(edit flow: Flow, line: Line, edit tasks: List<Task>, seen: Str) -> Te
       }
 
       return match winner {
-        :task(task, outcome) => "{flow.key(task).id()} {outcome.name}"
+        :task(task, outcome) => "{flow.key(task).id()} {outcome}"
         :signal(text) => text
         :deadline => "deadline"
       }
     }
     :version(color) => return "{flow.version(color.name)}"
     :undo => return flow.uncancelable((edit inner) => inner.step(seen))
+    :uncancelable(part) =>
+      return flow.uncancelable((edit inner) => perform(edit inner, part, edit tasks, seen))
   }
 
   ""
