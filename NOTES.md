@@ -28,6 +28,8 @@
 - Inputs that come after a run has finished are still recorded, and a finished run is still replayed.
 - Every wait is recorded with its tasks and its deadline, so changing either is a mismatch. A test
   for signals is only a mismatch if it refuses a signal that the run took.
+- Asking for a change's `version` after retiring it begins a new change under that name. If there's
+  no decision between the two calls, new runs get the retired marker too, so the call has to stay.
 - Two steps or results match if they're equal or have the same JSON, so a NaN matches itself.
 - A workflow's own failure goes to the host even in the middle of a replay, and doesn't end the run.
 - A wait that takes signals and is being decided looks through the unread ones. Replaying it doesn't.

@@ -64,6 +64,7 @@ pub unique type Flow<Step: Owned + Copy + Equal + Json, Result: Owned + Copy + E
   cursor: Size = 0,  // Every decision before this position has been made again.
   task_count: Size = 0,
   versions: Map<Text, Chosen> = Map(),
+  retired: List<(Text, Size)> = [],  // What `retire_version` found no marker for, at the very end.
   is_cancelable: Bool = true,
   is_suspended: Bool = false,
   mismatch: Mismatch<Step, Result>? = none,
@@ -266,7 +267,7 @@ pub fn Flow.version(edit self, change: Str, newest: Size = 1, oldest: Size = 0) 
 
   if @is_suspended { fail Suspended {} }
   if not @versions.has(change) {
-    if @next_decision() is none { @record(:version(change, newest)) }
+    if @next_decision() is none { @record_marker(change, newest) }
     position = @cursor
     @versions[change] = Chosen { number: @take_marker(change) else 0, position }
   }
@@ -280,10 +281,24 @@ pub fn Flow.version(edit self, change: Str, newest: Size = 1, oldest: Size = 0) 
 // records none, so it can be deleted when the runs that have one are settled.
 pub fn Flow.retire_version(edit self, change: Str, number: Size = 1) fails Suspended {
   if @is_suspended { fail Suspended {} }
-  position = @next_decision() else return
+  position = @next_decision() else {
+    @retired.push((change, number))
+    return
+  }
+
   if @take_marker(change) is some(marked) and marked != number {
     @depart(position, :refused_version(change, marked))
   }
+}
+
+// In a replay, a `retire_version` of the same change just before this would take the new marker for
+// its own. So it's given one first.
+fn Flow.record_marker(edit self, change: Str, newest: Size) fails Suspended {
+  for (name, number) in copy @retired {
+    if name == change { @decide(:version(change, number)) }
+  }
+
+  @record(:version(change, newest))
 }
 
 // If the decision at the cursor is this change's marker, passes it and returns its version.
@@ -365,6 +380,7 @@ fn Flow.next_decision(edit self) -> Size? {
 }
 
 fn Flow.record(edit self, take decision: Decision<Step, Result>) {
+  @retired.clear()
   @history.record(:decided(decision), @clock) catch flaw {
     panic("a workflow's decision can't be recorded: {flaw.reason}")
   }

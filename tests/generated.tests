@@ -8,6 +8,7 @@ pub type Workflow = pure fn(edit Flow, Text) -> Text fails Suspended | Canceled 
 
 pub type Color = red | blue
 pub type Hours = Int where 0 <= it <= 3
+pub type Version = Int where 1 <= it <= 2
 pub type Pick = Int where 0 <= it <= 5
 
 // One line of a workflow. A Pick chooses among the tasks that have been started.
@@ -22,6 +23,7 @@ pub type Line =
   | select(Pick, Pick, Color, Hours?)
   | race(Pick, Pick, Color, Hours?)
   | version(Color)
+  | retire(Color, Version)
   | undo
   | uncancelable(Line)
 
@@ -70,7 +72,9 @@ fn perform(edit flow: Flow, line: Line, edit tasks: List<Task>, seen: Str) -> Te
         :deadline => "deadline"
       }
     }
-    :version(color) => return "{flow.version(color.name)}"
+    :version(color) =>
+      return "{flow.version(color.name, newest: if color == :red { 1 } else { 2 })}"
+    :retire(color, number) => flow.retire_version(color.name, number)
     :undo => return flow.uncancelable((edit inner) => inner.step(seen))
     :uncancelable(part) =>
       return flow.uncancelable((edit inner) => perform(edit inner, part, edit tasks, seen))

@@ -98,3 +98,21 @@ test "a workflow that has caught its suspension records no marker" {
 
   expect turn.events.last()?.fact is some(:decided(:wait(_)))
 }
+
+fn respiced(edit flow: Flow, newest: Size) -> Text {
+  _ = flow.step("mix")
+  flow.retire_version("spice")
+  flow.step(if flow.version("spice", newest) > 0 { "add more spice" } else { "add spice" })
+}
+
+test "a retired change's name can be used again in the same place" {
+  newest: Size = each(1, 2)
+  var fresh = Run {}, marked = mixed_under(1)
+  fresh.give([start()], (edit flow, _) => respiced(edit flow, newest))
+  fresh.give([done(0, "")], (edit flow, _) => respiced(edit flow, newest))
+  fresh.history.truncate(each(4..=fresh.history.size))
+  expect fresh.resume((edit flow, _) => respiced(edit flow, newest)).commands
+    == [:run_step(key(1), "add more spice")]
+  expect marked.resume((edit flow, _) => respiced(edit flow, newest)).commands
+    == [:run_step(key(1), "add spice")]
+}
