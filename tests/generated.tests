@@ -8,7 +8,7 @@ pub type Workflow = pure fn(edit Flow, Text) -> Text fails Suspended | Canceled 
 
 pub type Color = red | blue
 pub type Hours = Int where 0 <= it <= 3
-pub type Version = Int where 1 <= it <= 2
+pub type Version = Int where 0 <= it <= 2
 pub type Pick = Int where 0 <= it <= 5
 
 // One line of a workflow. A Pick chooses among the tasks that have been started.
@@ -29,17 +29,27 @@ pub type Line =
 
 pub type Lines = List<Line> where it.size <= 12
 
-// Everything that the workflow has seen goes into its next step and its result, so a replay that
-// sees anything else is a mismatch. If it `is_traced`, a marker after each line says what that saw.
+// A workflow's variables. Everything that it has seen goes into its next step and its result, so a
+// replay that sees anything else is a mismatch.
+pub data Memory { tasks: List<Task>, seen: Text = "" }
+
+// If it `is_traced`, a marker after each line says what that saw.
 pub fn interpret(edit flow: Flow, lines: [Line], is_traced: Bool = false) -> Text {
-  var tasks = [flow.start_step("first"), flow.start_child("second")].list(), seen = ""
+  var memory = begin(edit flow)
+  follow(edit flow, edit memory, lines, is_traced)
+  memory.seen
+}
+
+pub fn begin(edit flow: Flow) -> Memory {
+  Memory { tasks: [flow.start_step("first"), flow.start_child("second")] }
+}
+
+pub fn follow(edit flow: Flow, edit memory: Memory, lines: [Line], is_traced: Bool = false) {
   for index, line in lines {
-    news = perform(edit flow, line, edit tasks, seen) catch Canceled(_) { "canceled" }
-    seen = "{seen} {news} at {flow.now}"
+    news = perform(edit flow, line, edit memory.tasks, memory.seen) catch Canceled(_) { "canceled" }
+    memory.seen.add(" {news} at {flow.now}")
     if is_traced { _ = flow.version("line {index}: {news} at {flow.now}") }
   }
-
-  seen
 }
 
 fn perform(edit flow: Flow, line: Line, edit tasks: List<Task>, seen: Str) -> Text {
@@ -125,8 +135,8 @@ fn task_commands(history: [Event]) -> List<durable.Command<Text, Text, Text>> {
       return if is_canceled { :cancel_step(key(task), step) } else { :run_step(key(task), step) }
     }
 
-    begin: Input = :start_child(key(task), step)
-    :deliver("run~{task}", if is_canceled { [begin, :cancel].list() } else { [begin].list() })
+    starting: Input = :start_child(key(task), step)
+    :deliver("run~{task}", if is_canceled { [starting, :cancel].list() } else { [starting].list() })
   })
 }
 
