@@ -1,0 +1,161 @@
+// Runs a generated workflow with its children, theirs and theirs, on a host that reorders and
+// repeats commands, and crashes in the middle of writes.
+
+import durable { Key, Outcome }
+import random
+import ./generated { Line, ending_of, interpret }
+import ./helpers { Event, Flow, Input, Turn, start }
+
+type Command = durable.Command<Text, Text, Text>
+type Part = List<Line> where it.size <= 5
+type Generations = [Part; 3]
+
+// The result names the run, so it can't pass for another's.
+fn relative(edit flow: Flow, step: Str, generations: Generations) -> Text {
+  lines = generations.get(flow.id().count("~")) else return flow.step(step)
+  "{flow.id()} saw {interpret(edit flow, lines)}"
+}
+
+type World {
+  generations: Generations,
+  rng: random.Rng,
+  now: Moment = Moment.epoch(),
+  storage: Map<Text, List<Event>> = Map(),
+  settled: Set<Text> = Set(),
+  steps: Map<Text, (Key, Text)> = Map(),       // What each key's id has been used for.
+  outcomes: Map<Text, Outcome<Text>> = Map(),  // How each step really ended, by that id.
+  commands: List<(Text, Command)> = [],        // A crash loses these.
+}
+
+fn World.history(self, run: Str) -> List<Event> { @storage.get(run) else [] }
+
+fn World.give(edit self, run: Str, inputs: [Input], is_crashing: Bool = false) {
+  turn = durable.advance(
+    @history(run),
+    inputs,
+    @now,
+    (edit flow, step) => relative(edit flow, step, @generations),
+  )
+  if not is_crashing { return @commit(run, turn) }
+
+  kept = turn.events.first_items(@rng.below(turn.events.size + 1))
+  if not kept.is_empty() { @storage.get_or_insert(run, []).extend(kept) }
+  @commands = []
+  for other in @storage.keys().filter(other => not @settled.has(other)) {
+    @commit(
+      other,
+      durable.resume(
+        @history(other),
+        @now,
+        (edit flow, step) => relative(edit flow, step, @generations),
+      ),
+    )
+  }
+}
+
+fn World.commit(edit self, run: Str, turn: Turn) {
+  @storage.get_or_insert(run, []).extend(turn.events)
+  if turn.is_settled { @settled.add(run) }
+  for command in turn.commands {
+    if command is :run_step(key, step) | :cancel_step(key, step) {
+      expect @steps.get_or_insert(key.id(), (key, step)) == (key, step)
+      expect key.run == run and ending_of(@history(run), key.task) is none
+    }
+
+    @commands.push((run, command))
+  }
+}
+
+fn World.carry_out(edit self, run: Str, command: Command, is_crashing: Bool = false) {
+  match command {
+    :run_step(key, _) | :cancel_step(key, _) => {
+      is_stopped = command is :cancel_step(_, _) and @rng.below(2) == 0
+      outcome: Outcome<Text> = if is_stopped { :canceled } else { :done("did {key.id()}") }
+      @give(run, [:ended(key, @outcomes.get_or_insert(key.id(), outcome))], is_crashing)
+    }
+    :deliver(other, inputs) => @give(other, inputs, is_crashing)
+    :wake_at(due) => {
+      @now = max(@now, due)
+      @give(run, [], is_crashing)
+    }
+  }
+}
+
+fn World.misbehave(edit self, count: Int) {
+  anyone = copy @rng.choice(@storage.keys()) else never
+  if @commands.is_empty() { return }
+  index = @rng.below(@commands.size)
+  (run, command) = copy @commands[index]
+  match @rng.below(20) {
+    0 => @give(anyone, [:cancel])
+    1 => @give(anyone, [:signal("{count}", if count % 2 == 0 { "red" } else { "blue" })])
+    2 => @carry_out(run, command, is_crashing: true)
+    3 | 4 => @carry_out(run, command)  // It stays in the queue, and is carried out again.
+    else => {
+      _ = @commands.swap_remove(index)
+      @carry_out(run, command)
+    }
+  }
+}
+
+fn World.work(edit self, is_wanted: fn(Command) -> Bool) {
+  while @commands.find_where(((_, command)) => is_wanted(command)) is some(index) {
+    (run, command) = @commands.remove(index)
+    @carry_out(run, command)
+  }
+}
+
+fn World.after_trouble(generations: Generations, seed: u32) -> World {
+  var world = World { generations, rng: random.new(seed) }
+  world.give("run", [start()])
+  for count in 0..world.rng.below(80) { world.misbehave(count) }
+  world
+}
+
+fn reported_outcome(history: [Event], task: Size) -> Outcome<Text>? {
+  :received(:ended(_, outcome)) = (try ending_of(history, task)).fact else never
+  outcome
+}
+
+fn own_outcome(history: [Event]) -> Outcome<Text>? {
+  history.filter_map(event => if event.fact is :decided(:finish(it)) { it } else { none }).first()
+}
+
+fn World.expect_children_in_step(self) {
+  for run, history in @storage {
+    for event in history {
+      :decided(:start_child(task, step)) = event.fact else continue
+      child = @history("{run}~{task}")
+      expect child.first()?.fact == :received(:start_child(Key { run, task }, step))
+      expect reported_outcome(history, task) == own_outcome(child)
+
+      is_unwanted = own_outcome(history) is not none
+        or history.any(other => other.fact == :decided(:cancel_task(task)))
+      if is_unwanted and own_outcome(child) is none {
+        expect child.any(other => other.fact is :received(:cancel))
+      }
+    }
+  }
+}
+
+test "once deliveries are done, each child is started, stopped and heard as its parent wants" (
+  generations: Generations,
+  seed: u32,
+) {
+  var world = World.after_trouble(generations, seed)
+  world.work(command => command is :deliver(_, _))
+  world.expect_children_in_step()
+}
+
+test "a whole family settles, and each run knows how its steps really ended" (
+  generations: Generations,
+  seed: u32,
+) {
+  var world = World.after_trouble(generations, seed)
+  world.work(_ => true)
+  world.expect_children_in_step()
+  expect world.storage.keys().all(run => world.settled.has(run))
+  for id, (key, _) in world.steps {
+    expect reported_outcome(world.history(key.run), key.task) == world.outcomes.get(id)
+  }
+}
