@@ -338,8 +338,8 @@ fn Flow.next_waker(
 ) -> Waker fails Suspended {
   @decide(:wait(wait))
   if @next_decision() is none {
-    signal = if hears_signals { @history.find_unread(accepts) } else { none }
-    @record(:wake(@history.waker_for(wait, signal, hears_cancel, @clock) else @suspend()))
+    first = @history.waker_for(wait, hears_cancel, hears_signals, accepts, @clock) else @suspend()
+    @record(:wake(first))
   }
 
   event = @history.events[@cursor]

@@ -2,7 +2,7 @@
 // whatever is written can be loaded again.
 
 import json { Json }
-import sorted { SortedSet }
+import sorted { SortedMap }
 import ./events { Decision, Event, Fact, Input, Key, Outcome, Wait, Waker, is_same, key_separator }
 import ./race { Arrival, first_waker }
 
@@ -37,7 +37,9 @@ internal type History<Step: Owned + Copy, Result: Owned + Copy, Signal: Owned + 
   internal readonly parent: Key?,
   internal readonly tasks: List<TaskEvents> = [],
   signal_ids: Set<Text> = Set(),
-  unread: SortedSet<Size> = SortedSet(),  // The positions of signals that no wait has taken.
+
+  // The positions of signals that no wait has taken. A SortedSet has no claims to prove things by.
+  unread: SortedMap<Size, ()> = SortedMap(),
   cancel_request: Size? = none,
   internal readonly open_wait: Wait? = none,
   internal readonly finished: Size? = none,
@@ -55,6 +57,7 @@ internal type History<Step: Owned + Copy, Result: Owned + Copy, Signal: Owned + 
         task < @tasks.size and @tasks[task].started == position
       :decided(:cancel_task(task)) => task < @tasks.size and @tasks[task].canceled == position
       :received(:ended(key, _)) => key.task < @tasks.size and @tasks[key.task].ended == position
+      :received(:cancel) => @cancel_request == position
       :decided(:finish(_)) => @finished == position
       else => true
     }
@@ -86,6 +89,30 @@ internal type History<Step: Owned + Copy, Result: Owned + Copy, Signal: Owned + 
   claim if @finished is some(position) {
     position < @events.size and @events[position].fact is :decided(:finish(_))
   }
+
+  claim if @cancel_request is some(position) {
+    position < @events.size and @events[position].fact is :received(:cancel)
+  }
+
+  claim @unread.is_valid()
+  claim every position in 0..@events.size { @unread.has(position) == is_unread(@events, position) }
+
+  claim every entry in @unread.entries() { entry.key < @events.size }
+  claim every position, event in @events {
+    if event.fact is :decided(:wake(:signal(taken))) { taken < position }
+  }
+
+// The event at this position is a signal, and no wait has taken it.
+spec fn is_unread<Step, Result, Signal>(
+  events: [Event<Step, Result, Signal>],
+  position: Int,
+) -> Bool {
+  0 <= position < events.size
+    and events[position].fact is :received(:signal(_, _))
+    and every event in events {
+      event.fact is not :decided(:wake(:signal(taken))) or taken != position
+    }
+}
 
 internal fn History.begin(
   start: Input<Step, Result, Signal>,
@@ -139,7 +166,7 @@ fn History.append(edit self, take event: Event<Step, Result, Signal>) fails Flaw
     :received(:ended(key, _)) => @tasks[key.task].ended = position
     :received(:signal(id, _)) => {
       @signal_ids.add(id)
-      _ = @unread.add(position)
+      _ = @unread.put(position, ())
     }
     :received(:cancel) => @cancel_request = position
     :decided(:start_step(_, _) | :start_child(_, _)) =>
@@ -228,38 +255,46 @@ internal fn History.decision_at(self, position: Size) -> Decision<Step, Result> 
   decision
 }
 
-// What ends a wait, if anything has happened yet that does. `signal` is the position of the first
-// unread signal that it would take.
+// What ends a wait, if anything has happened yet that does.
 internal fn History.waker_for(
   self,
   wait: Wait,
-  signal: Size?,
   hears_cancel: Bool,
+  hears_signals: Bool,
+  accepts: fn(Signal) -> Bool,
   now: Moment,
 ) -> Waker? {
   require every task in wait.tasks { task < @tasks.size }
 
-  // A task only wins if it's in the race, ended in time, and ended before the other tasks in it.
-  claim if result is some(:task(winner)) {
-    wait.tasks.has(winner)
-      and @tasks[winner].ended is some(position)
-      and (wait.deadline is not some(due) or @events[position].at <= due)
-      and every event in @events[..position] { not ends_one_of(event, wait.tasks) }
+  // A task, a signal or a cancel only wins if it came in time, and before all the others that the
+  // wait would take.
+  claim if result is some(waker) and waker is not :deadline {
+    any position, event in @events {
+      is_waker(event, waker)
+        and could_end(@events, position, wait, hears_cancel, hears_signals, accepts)
+        and (wait.deadline is not some(due) or event.at <= due)
+        and every earlier in 0..position {
+          not could_end(@events, earlier, wait, hears_cancel, hears_signals, accepts)
+        }
+    }
   }
 
-  // The deadline only wins once it has come, and if none of the tasks ended in time.
+  // The deadline only wins once it has come, and if none of those came in time.
   claim if result is some(:deadline) {
     wait.deadline is some(due)
       and due <= max(now, @events[@events.size - 1].at)
-      and every event in @events {
-        if ends_one_of(event, wait.tasks) { event.at > due }
+      and every position, event in @events {
+        if could_end(@events, position, wait, hears_cancel, hears_signals, accepts) {
+          event.at > due
+        }
       }
   }
 
-  // The wait only goes on if no task has ended, and the deadline hasn't come.
+  // The wait only goes on if none of those has come, and nor has the deadline.
   claim if result is none {
-    (wait.deadline is not some(due) or now < due)
-      and every event in @events { not ends_one_of(event, wait.tasks) }
+    (wait.deadline is not some(due) or now < due) and every position in 0..@events.size {
+      not could_end(@events, position, wait, hears_cancel, hears_signals, accepts)
+    }
   }
 
   var arrivals = List<Arrival>()
@@ -280,7 +315,10 @@ internal fn History.waker_for(
     if @tasks[task].ended is some(position) { arrivals.push(@arrival(position, :task(task))) }
   }
 
-  if signal is some(position) { arrivals.push(@arrival(position, :signal(position))) }
+  if hears_signals and @find_unread(accepts) is some(position) {
+    arrivals.push(@arrival(position, :signal(position)))
+  }
+
   if hears_cancel and @cancel_request is some(position) {
     arrivals.push(@arrival(position, :cancel))
   }
@@ -288,27 +326,65 @@ internal fn History.waker_for(
   first_waker(arrivals, wait.deadline, max(now, @latest_time()))
 }
 
-spec fn ends_one_of<Step, Result, Signal>(
-  event: Event<Step, Result, Signal>,
-  tasks: [Size],
+// The event at this position ends one of the wait's tasks, or is a cancel or a signal that it
+// takes.
+spec fn could_end<Step, Result, Signal>(
+  events: [Event<Step, Result, Signal>],
+  position: Int,
+  wait: Wait,
+  hears_cancel: Bool,
+  hears_signals: Bool,
+  accepts: fn(Signal) -> Bool,
 ) -> Bool {
-  event.fact is :received(:ended(key, _)) and tasks.has(key.task)
+  require 0 <= position < events.size
+
+  match events[position].fact {
+    :received(:ended(key, _)) => wait.tasks.has(key.task)
+    :received(:signal(_, signal)) =>
+      hears_signals and is_unread(events, position) and accepts(signal)
+    :received(:cancel) => hears_cancel
+    else => false
+  }
+}
+
+spec fn is_waker<Step, Result, Signal>(event: Event<Step, Result, Signal>, waker: Waker) -> Bool {
+  match event.fact {
+    :received(:ended(key, _)) => waker == :task(key.task)
+    :received(:signal(_, _)) => waker == :signal(event.position)
+    :received(:cancel) => waker is :cancel
+    else => false
+  }
 }
 
 fn History.arrival(self, position: Size, waker: Waker) -> Arrival {
   Arrival { position, at: @events[position].at, waker }
 }
 
-internal fn History.find_unread(self, accepts: fn(Signal) -> Bool) -> Size? {
-  for position in @unread.iter() {
-    if accepts(@signal_at(position).1) { return position }
+// The oldest signal that passes the test, and that no wait has taken.
+fn History.find_unread(self, accepts: fn(Signal) -> Bool) -> Size? {
+  claim if result is some(found) {
+    is_unread(@events, found)
+      and @events[found].fact is :received(:signal(_, signal))
+      and accepts(signal)
+  }
+
+  claim every position, event in @events {
+    if is_unread(@events, position)
+        and event.fact is :received(:signal(_, signal))
+        and accepts(signal) {
+      result is some(found) and found <= position
+    }
+  }
+
+  for entry in @unread.iter() {
+    if accepts(@signal_at(entry.key).1) { return entry.key }
   }
 
   none
 }
 
 internal fn History.unread_signals(self) -> List<(Text, Signal)> {
-  @unread.iter().map(position => @signal_at(position))
+  @unread.iter().map((position, _) => @signal_at(position))
 }
 
 // A signal, after its id.
