@@ -4,6 +4,9 @@
 import json { Json }
 import ./events { Decision, Event, Input, Key }
 import ./history { History }
+import ./duties {
+  are_all_needed, leave_nothing_out, has_no_repeat, is_task_command, needs_command, topic,
+}
 
 pub type Command<Step, Result, Signal> =
   // Carry out the step, and give `key.run` the input `:ended(key, outcome)`. It may have run
@@ -69,8 +72,22 @@ internal fn commands_since<Step: Owned + Copy, Result: Owned + Copy, Signal: Own
     }
   }
 
+  // The same goes for every kind of command, and none is given twice.
+  claim are_all_needed(result, history.events, since, is_asked_again)
+  claim leave_nothing_out(result, history.events, since, is_asked_again)
+  claim has_no_repeat(result)
+
   var commands = List<Command<Step, Result, Signal>>()
-  for task in history.tasks {
+  for number, task in history.tasks {
+    invariant every command in commands { topic(command) is :task(earlier) and earlier < number }
+    invariant has_no_repeat(commands)
+    invariant every earlier in 0..number {
+      start = history.events[history.tasks[earlier].started]
+      if needs_command(history.events, start, since) {
+        any command in commands { is_task_command(command, history.events, start) }
+      }
+    }
+
     // A run that finishes cancels the tasks that it leaves behind.
     canceled = task.canceled else history.finished
     if task.ended is not none or (canceled else task.started) < since { continue }

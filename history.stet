@@ -50,6 +50,22 @@ internal type History<Step: Owned + Copy, Result: Owned + Copy, Signal: Owned + 
     every earlier in 0..later { @events[earlier].at <= event.at }
   }
 
+  // The first event says which run this is, and results are only for its own tasks.
+  claim match @events[0].fact {
+    :received(:start(id, step)) => @id == id and @parent is none and identical(@step, step)
+    :received(:start_child(key, step)) =>
+      @id == key.id() and @parent == key and identical(@step, step)
+    else => false
+  }
+
+  claim every event in @events {
+    if event.fact is :received(:ended(key, _)) { key.run == @id }
+  }
+
+  // A run decides nothing once it has finished, and it's waiting if its last decision was to wait.
+  claim if @finished is some(position) { has_no_decision(@events, position + 1, @events.size) }
+  claim @open_wait == wait_at_end(@events)
+
   // The indexes have every event that they should.
   claim every position, event in @events {
     match event.fact {
@@ -101,6 +117,25 @@ internal type History<Step: Owned + Copy, Result: Owned + Copy, Signal: Owned + 
   claim every position, event in @events {
     if event.fact is :decided(:wake(:signal(taken))) { taken < position }
   }
+
+internal spec fn has_no_decision<Step, Result, Signal>(
+  events: [Event<Step, Result, Signal>],
+  from: Int,
+  to: Int,
+) -> Bool {
+  every position, event in events {
+    if from <= position < to { event.fact is :received(_) }
+  }
+}
+
+// The last decision, if that's a wait.
+internal spec fn wait_at_end<Step, Result, Signal>(events: [Event<Step, Result, Signal>]) -> Wait? {
+  match (try events.last()).fact {
+    :received(_) => wait_at_end(events[..events.size - 1])
+    :decided(:wait(wait)) => wait
+    :decided(_) => none
+  }
+}
 
 // The event at this position is a signal, and no wait has taken it.
 spec fn is_unread<Step, Result, Signal>(
@@ -377,6 +412,12 @@ fn History.find_unread(self, accepts: fn(Signal) -> Bool) -> Size? {
   }
 
   for entry in @unread.iter() {
+    invariant every position, event in @events {
+      if @unread.has(position) and event.fact is :received(:signal(_, signal)) and accepts(signal) {
+        any left in _rest.entries() { left.key == position }
+      }
+    }
+
     if accepts(@signal_at(entry.key).1) { return entry.key }
   }
 
