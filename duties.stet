@@ -3,7 +3,7 @@
 // In each function, the events before `since` are those that the host has already had commands for.
 
 import ./commands { Command }
-import ./events { Event, Key }
+import ./events { Event, Key, id_of }
 import ./history { wait_at_end }
 
 // Each command is one that the history calls for.
@@ -103,7 +103,7 @@ internal spec fn is_task_command<Step, Result, Signal>(
       and inputs.first() is some(:start_child(key, issued))
       and is_key(key, events, task)
       and identical(issued, step)
-      and run == key.id()
+      and run == id_of(key)
       and if is_stopping { inputs.size == 2 and inputs[1] is :cancel } else { inputs.size == 1 }
     :wake_at(_) => false
   }
@@ -144,7 +144,7 @@ spec fn is_key<Step, Result, Signal>(
 ) -> Bool {
   key.task == task and match events.first()?.fact {
     some(:received(:start(id, _))) => key.run == id
-    some(:received(:start_child(own, _))) => key.run == own.id()
+    some(:received(:start_child(own, _))) => key.run == id_of(own)
     else => false
   }
 }

@@ -14,7 +14,21 @@ pub data Key is Json { run: Text, task: Size }
 
 // The key as one string, such as "order-7~2", for a service that takes an idempotency key. A child
 // workflow has it as its run's id.
-pub fn Key.id(self) -> Text { "{@run}{key_separator}{@task}" }
+pub fn Key.id(self) -> Text {
+  claim result == id_of(self)
+
+  "{@run}{key_separator}{@task}"
+}
+
+// Services remember these ids, and children's histories are stored under them, so they can't
+// change.
+internal spec fn id_of(key: Key) -> [u8] { key.run + "~" + signed_decimal(key.task) }
+
+// No two tasks share an id, even in different runs. Nor is one the id of a run that a host started.
+pub proof fn ids_tell_tasks_apart(a: Key, b: Key) {
+  claim (id_of(a) == id_of(b)) == (a == b)
+  claim id_of(a).has('~')
+}
 
 // How a task or a run ended.
 pub type Outcome<Result> = done(Result) | canceled

@@ -3,7 +3,9 @@
 
 import json { Json }
 import sorted { SortedMap }
-import ./events { Decision, Event, Fact, Input, Key, Outcome, Wait, Waker, is_same, key_separator }
+import ./events {
+  Decision, Event, Fact, Input, Key, Outcome, Wait, Waker, id_of, is_same, key_separator,
+}
 import ./race { Arrival, first_waker }
 
 // Why an event can't come next in a history.
@@ -52,9 +54,10 @@ internal type History<Step: Owned + Copy, Result: Owned + Copy, Signal: Owned + 
 
   // The first event says which run this is, and results are only for its own tasks.
   claim match @events[0].fact {
-    :received(:start(id, step)) => @id == id and @parent is none and identical(@step, step)
+    :received(:start(id, step)) =>
+      @id == id and not id.has('~') and @parent is none and identical(@step, step)
     :received(:start_child(key, step)) =>
-      @id == key.id() and @parent == key and identical(@step, step)
+      @id == id_of(key) and @parent == key and identical(@step, step)
     else => false
   }
 
