@@ -2,8 +2,8 @@
 // as a new one if there are none left.
 
 import json { Json }
-import ./events { Decision, Key, Outcome, Wait, Waker }
-import ./history { History }
+import ./events { Decision, Event, Key, Outcome, Wait, Waker }
+import ./history { History, has_no_decision }
 
 // How a call leaves a workflow that can't go on yet. Let it pass. Catching it gains nothing, since
 // nothing more is recorded, and what the workflow returns is ignored.
@@ -68,6 +68,79 @@ pub unique type Flow<Step: Owned + Copy + Equal + Json, Result: Owned + Copy + E
   is_cancelable: Bool = true,
   is_suspended: Bool = false,
   mismatch: Mismatch<Step, Result>? = none,
+}
+  claim @cursor <= @history.events.size
+  claim every _, chosen in @versions { chosen.position <= @cursor }
+
+  // A mismatch stops the workflow, and quotes a decision that the replay has reached.
+  claim if @mismatch is some(mismatch) {
+    @is_suspended and mismatch.position <= @cursor and quotes(mismatch, @history.events)
+  }
+
+  // Otherwise it's only stopped at the end of its history, by a wait.
+  claim if @is_suspended and @mismatch is none {
+    @cursor == @history.events.size and @history.open_wait is not none
+  }
+
+  // These are all that a workflow can call. `uncancelable` only sets a flag around more such calls.
+  claim every pub method except [uncancelable] { @follows(old self) }
+
+// What can become of a Flow, whatever its workflow does.
+internal spec fn Flow.follows(self, before: Flow<Step, Result, Signal>) -> Bool {
+  stored = before.history.events.size
+  has_grown = @history.events.size > stored
+
+  // Decisions are only added, and only once all of the recorded ones have been made again.
+  adds_decisions(before.history.events, @history.events)
+    and @cursor >= before.cursor
+    and (not has_grown or @cursor >= stored)
+    // After a wait or a mismatch has stopped it, nothing is added and the first report stands.
+    and if before.is_suspended {
+      @is_suspended and not has_grown and identical(@mismatch, before.mismatch)
+    }
+}
+
+// The workflow is running, and this is the next recorded decision that it has to make again.
+spec fn Flow.is_next(self, position: Int) -> Bool {
+  not @is_suspended
+    and position >= @cursor
+    and @history.events.get(position)?.fact is some(:decided(_))
+    and has_no_decision(@history.events, @cursor, position)
+}
+
+// The workflow is running, and has made all of the recorded decisions again.
+spec fn Flow.is_caught_up(self) -> Bool {
+  not @is_suspended and has_no_decision(@history.events, @cursor, @history.events.size)
+}
+
+// The latest decision that the workflow has passed is this wake.
+spec fn Flow.was_woken_by(self, waker: Waker) -> Bool {
+  @history.events.get(@cursor - 1) is some(event)
+    and event.fact is :decided(:wake(recorded))
+    and recorded == waker
+    and @now == event.at
+}
+
+internal spec fn adds_decisions<Step, Result, Signal>(
+  before: [Event<Step, Result, Signal>],
+  after: [Event<Step, Result, Signal>],
+) -> Bool {
+  before.size <= after.size and every position, event in after {
+    if position < before.size {
+      identical(event, before[position])
+    } else {
+      event.fact is :decided(_)
+    }
+  }
+}
+
+// The report has the decision that's really at its position.
+internal spec fn quotes<Step, Result, Signal>(
+  mismatch: Mismatch<Step, Result>,
+  events: [Event<Step, Result, Signal>],
+) -> Bool {
+  events.get(mismatch.position)?.fact is some(:decided(recorded))
+    and identical(recorded, mismatch.recorded)
 }
 
 // Runs a workflow as far as it can go, and returns the history with any new decisions.
@@ -294,7 +367,19 @@ pub fn Flow.retire_version(edit self, change: Str, number: Size = 1) fails Suspe
 // In a replay, a `retire_version` of the same change just before this would take the new marker for
 // its own. So it's given one first.
 fn Flow.record_marker(edit self, change: Str, newest: Size) fails Suspended {
+  proved require not @is_suspended and @cursor == @history.events.size
+  claim succeeds
+    and @follows(old self)
+    and not @is_suspended
+    and identical(@versions, old @versions)
+  claim @history.events.size == @cursor + 1
+  claim @history.events[@cursor].fact is :decided(:version(name, number))
+    and name == change
+    and number == newest
+
   for (name, number) in copy @retired {
+    invariant @follows(old self) and not @is_suspended and @cursor == @history.events.size
+
     if name == change { @decide(:version(change, number)) }
   }
 
@@ -336,6 +421,29 @@ fn Flow.next_waker(
   hears_signals: Bool = false,
   accepts: fn(Signal) -> Bool = no_signal,
 ) -> Waker fails Suspended {
+  claim @follows(old self) and fails == @is_suspended
+
+  // The wait ends as its history says, and at the time that it says.
+  claim if succeeds { @was_woken_by(result) }
+
+  // A wake that's recorded is never chosen again, whatever has arrived since or the clock says.
+  claim every position, event in old @history.events {
+    if succeeds and (old self).is_next(position) {
+      event.fact is :decided(:wait(recorded))
+        and recorded == wait
+        and position + 1 < @cursor
+        and has_no_decision(@history.events, position + 1, @cursor - 1)
+    }
+  }
+
+  // The code only gets past a wake that it could have had.
+  claim if succeeds and result is :cancel { hears_cancel }
+  claim if succeeds and result is :signal(position) {
+    position < @history.events.size
+      and @history.events[position].fact is :received(:signal(_, signal))
+      and accepts(signal)
+  }
+
   @decide(:wait(wait))
   if @next_decision() is none {
     first = @history.waker_for(wait, hears_cancel, hears_signals, accepts, @clock) else @suspend()
@@ -362,6 +470,28 @@ fn Flow.finish(edit self, take outcome: Outcome<Result>) {
 }
 
 fn Flow.decide(edit self, take decision: Decision<Step, Result>) fails Suspended {
+  claim @follows(old self) and fails == @is_suspended
+  claim identical(@versions, old @versions)
+
+  // The code only gets past a recorded decision by making it again. Anything else is reported.
+  claim every position, event in old @history.events {
+    if (old self).is_next(position) and event.fact is :decided(recorded) {
+      @history.events.size == old @history.events.size
+        and if recorded.matches(decision) {
+          succeeds and @cursor == position + 1
+        } else {
+          identical(@mismatch, some(Mismatch { position, recorded, instead: :decided(decision) }))
+        }
+    }
+  }
+
+  // If none is left, the decision is recorded.
+  claim if (old self).is_caught_up() {
+    succeeds
+      and @cursor == @history.events.size == old @history.events.size + 1
+      and identical(@history.events[@cursor - 1].fact, :decided(decision))
+  }
+
   if @is_suspended { fail Suspended {} }
   match @next_decision() {
     some(position) => if not @history.decision_at(position).matches(decision) {
@@ -375,11 +505,24 @@ fn Flow.decide(edit self, take decision: Decision<Step, Result>) fails Suspended
 
 // Moves the cursor to the next recorded decision, if any is left.
 fn Flow.next_decision(edit self) -> Size? {
+  claim identical(self, Flow { ..old self, cursor: @cursor })
+  claim @cursor >= old @cursor and has_no_decision(@history.events, old @cursor, @cursor)
+  claim match result {
+    some(position) =>
+      position == @cursor and @history.events.get(position)?.fact is some(:decided(_))
+    none => @cursor == @history.events.size
+  }
+
   while (try @history.events.get(@cursor)).fact is :received(_) { @cursor += 1 }
   @cursor
 }
 
 fn Flow.record(edit self, take decision: Decision<Step, Result>) {
+  proved require not @is_suspended and @cursor == @history.events.size
+  claim identical(self, Flow { ..old self, history: @history, retired: @retired })
+  claim adds_decisions(old @history.events, @history.events) and @history.events.size == @cursor + 1
+  claim identical(@history.events[@cursor].fact, :decided(decision))
+
   @retired.clear()
   @history.record(:decided(decision), @clock) catch flaw {
     panic("a workflow's decision can't be recorded: {flaw.reason}")
@@ -388,11 +531,16 @@ fn Flow.record(edit self, take decision: Decision<Step, Result>) {
 
 fn Flow.depart(edit self, position: Size, take instead: Departure<Step, Result>) -> never
     fails Suspended {
+  proved require position <= @cursor
+
   @mismatch = Mismatch { position, recorded: @history.decision_at(position), instead }
-  @suspend()
+  @is_suspended = true
+  fail Suspended {}
 }
 
 fn Flow.suspend(edit self) -> never fails Suspended {
+  proved require @cursor == @history.events.size and @history.open_wait is not none
+
   @is_suspended = true
   fail Suspended {}
 }

@@ -421,6 +421,8 @@ fn History.find_unread(self, accepts: fn(Signal) -> Bool) -> Size? {
       }
     }
 
+    prove @unread.has(entry.key) and entry.key < @events.size
+    prove is_unread(@events, entry.key)
     if accepts(@signal_at(entry.key).1) { return entry.key }
   }
 
@@ -433,6 +435,10 @@ internal fn History.unread_signals(self) -> List<(Text, Signal)> {
 
 // A signal, after its id.
 internal fn History.signal_at(self, position: Size) -> (Text, Signal) {
+  claim position < @events.size
+    and @events[position].fact is :received(:signal(id, signal))
+    and identical(result, (id, signal))
+
   :received(:signal(id, signal)) = @events[position].fact else panic("that event isn't a signal")
   (id, signal)
 }
