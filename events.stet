@@ -69,6 +69,22 @@ internal fn Decision.matches<Step: Equal + Json, Result: Equal + Json>(
   self,
   other: Decision<Step, Result>,
 ) -> Bool {
+  // Decisions only match if they're equal, or differ just in a step or a result with the same JSON.
+  claim if self == other { result }
+  claim if result and self != other {
+    match self {
+      :start_step(task, step) => other is :start_step(its_task, its_step)
+        and its_task == task
+        and json.encode(its_step) == json.encode(step)
+      :start_child(task, step) => other is :start_child(its_task, its_step)
+        and its_task == task
+        and json.encode(its_step) == json.encode(step)
+      :finish(:done(value)) =>
+        other is :finish(:done(its_value)) and json.encode(its_value) == json.encode(value)
+      else => false
+    }
+  }
+
   match (self, other) {
     (:start_step(a, step), :start_step(b, other_step))
       | (:start_child(a, step), :start_child(b, other_step)) => a == b and is_same(step, other_step)

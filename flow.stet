@@ -84,6 +84,7 @@ pub unique type Flow<Step: Owned + Copy + Equal + Json, Result: Owned + Copy + E
 
   // These are all that a workflow can call. `uncancelable` only sets a flag around more such calls.
   claim every pub method except [uncancelable] { @follows(old self) }
+  claim every pub method except [uncancelable, version] { identical(@versions, old @versions) }
 
 // What can become of a Flow, whatever its workflow does.
 internal spec fn Flow.follows(self, before: Flow<Step, Result, Signal>) -> Bool {
@@ -119,6 +120,13 @@ spec fn Flow.was_woken_by(self, waker: Waker) -> Bool {
     and event.fact is :decided(:wake(recorded))
     and recorded == waker
     and @now == event.at
+}
+
+spec fn marked_version<Step, Result, Signal>(
+  event: Event<Step, Result, Signal>,
+  change: Str,
+) -> Int? {
+  if event.fact is :decided(:version(marked, number)) and marked == change { number } else { none }
 }
 
 internal spec fn adds_decisions<Step, Result, Signal>(
@@ -277,6 +285,20 @@ pub fn Flow.select(
   deadline: Moment? = none,
   accepts: pure fn(Signal) -> Bool uses nothing = no_signal,
 ) -> Winner<Result, Signal> fails Suspended | Canceled {
+  // The winner is the one in the history.
+  claim if succeeds {
+    match result {
+      :task(task, outcome) => @was_woken_by(:task(task.number))
+        and identical(@history.task_outcome(task.number), some(outcome))
+      :signal(signal) => any event in @history.events {
+        @was_woken_by(:signal(event.position))
+          and event.fact is :received(:signal(_, sent))
+          and identical(sent, signal)
+      }
+      :deadline => @was_woken_by(:deadline)
+    }
+  }
+
   wait = Wait { tasks: tasks.map(task => task.number), deadline }
   @winner(@wait_for(wait, hears_signals: true, accepts))
 }
@@ -337,6 +359,31 @@ pub fn Flow.uncancelable<Step: Owned + Copy + Equal + Json, Result: Owned + Copy
 pub fn Flow.version(edit self, change: Str, newest: Size = 1, oldest: Size = 0) -> Size
     fails Suspended {
   require oldest <= newest
+
+  // A run that's past this point gets the version of its marker, or 0 if it has none. Its history
+  // stays as it is, and it's only refused if the code has no path for that version.
+  claim every position, event in old @history.events {
+    if not (old @versions).has(change) and (old self).is_next(position) {
+      followed = marked_version(event, change) else 0
+      @history.events.size == old @history.events.size
+        and if oldest <= followed <= newest {
+          succeeds and result == followed
+        } else {
+          @mismatch is not none
+        }
+    }
+  }
+
+  // A run that's here for the first time gets the newest, and a marker that says so.
+  claim if not (old @versions).has(change) and (old self).is_caught_up() {
+    succeeds
+      and result == newest
+      and marked_version(@history.events[@history.events.size - 1], change) == newest
+  }
+
+  // Asking again gives the same answer.
+  claim if succeeds { @versions.get(change)?.number == result }
+  claim every other, chosen in old @versions { @versions.get(other) == chosen }
 
   if @is_suspended { fail Suspended {} }
   if not @versions.has(change) {
@@ -422,6 +469,7 @@ fn Flow.next_waker(
   accepts: fn(Signal) -> Bool = no_signal,
 ) -> Waker fails Suspended {
   claim @follows(old self) and fails == @is_suspended
+  claim identical(@versions, old @versions)
 
   // The wait ends as its history says, and at the time that it says.
   claim if succeeds { @was_woken_by(result) }
