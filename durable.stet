@@ -6,6 +6,7 @@ pub module
 
 import json { Json }
 import ./commands { commands_since }
+import ./duties { are_all_needed, has_no_repeat, have_all_ended, is_outcome, leave_nothing_out }
 import ./events
 import ./flow { replay }
 import ./history { History }
@@ -66,6 +67,24 @@ pub data Turn<Step, Result, Signal> {
   unread_signals: List<(Text, Signal)>,
 }
 
+// The turn has the history's events from `stored` on, and exactly the commands that those from
+// `since` on call for. It says truly whether the run has finished, and whether it's settled.
+internal spec fn Turn.reports(
+  self,
+  history: [Event<Step, Result, Signal>],
+  stored: Int,
+  since: Int,
+  is_asked_again: Bool,
+) -> Bool {
+  0 <= stored <= history.size
+    and identical(@events[..], history[stored..])
+    and are_all_needed(@commands, history, since, is_asked_again)
+    and leave_nothing_out(@commands, history, since, is_asked_again)
+    and has_no_repeat(@commands)
+    and is_outcome(@outcome, history)
+    and @is_settled == (@outcome is not none and have_all_ended(history))
+}
+
 // Gives a run its inputs, and runs its workflow until that needs something that hasn't happened. A
 // new run has an empty history, and its first input is a start. If this fails there's nothing to
 // store or do, and the run hasn't received the inputs.
@@ -79,13 +98,26 @@ pub fn advance<Step: Owned + Copy + Equal + Json, Result: Owned + Copy + Equal +
   ) -> Result fails Suspended | Canceled | E uses nothing,
 ) -> Turn<Step, Result, Signal>
     fails Mismatch<Step, Result> | DamagedHistory | NotStarted | BadInput | E {
-  var run = open(stored, inputs, now)
-  for index, input in inputs {
-    if run.has_received(input) { continue }
-    run.record(:received(input), now) catch flaw { fail BadInput { index, flaw } }
+  // There's only a turn if the replay found no mismatch, and it reports just what that left.
+  // proved.stet goes on from here, to the stored events and the turn alone.
+  claim if with_inputs(stored, inputs, now) returns before {
+    if replay(before, now, workflow) returns after {
+      succeeds
+        and result.reports(
+          after.events,
+          stored.size,
+          stored.size,
+          inputs.any(input => input is :start_child(_, _)),
+        )
+    }
   }
 
-  run = replay(run, now, workflow)
+  claim if with_inputs(stored, inputs, now) fails { fails }
+  claim if with_inputs(stored, inputs, now) returns before {
+    if replay(before, now, workflow) fails { fails }
+  }
+
+  run = replay(with_inputs(stored, inputs, now), now, workflow)
 
   // A parent that starts its child again may have missed the outcome.
   is_asked_again = inputs.any(input => input is :start_child(_, _))
@@ -102,6 +134,18 @@ pub fn resume<Step: Owned + Copy + Equal + Json, Result: Owned + Copy + Equal + 
     Step,
   ) -> Result fails Suspended | Canceled | E uses nothing,
 ) -> Turn<Step, Result, Signal> fails Mismatch<Step, Result> | DamagedHistory | NotStarted | E {
+  // As for `advance`, but with the commands that the whole history calls for.
+  claim if History.load(stored) returns before {
+    if replay(before, now, workflow) returns after {
+      succeeds and result.reports(after.events, stored.size, 0, false)
+    }
+  }
+
+  claim if History.load(stored) fails { fails }
+  claim if History.load(stored) returns before {
+    if replay(before, now, workflow) fails { fails }
+  }
+
   if stored.is_empty() { fail NotStarted {} }
   run = replay(History.load(stored), now, workflow)
   Turn.of(run, stored.size, commands_since(run, 0))
@@ -119,6 +163,25 @@ fn Turn.of<Step: Owned + Copy, Result: Owned + Copy, Signal: Owned + Copy>(
     is_settled: run.finished is not none and run.tasks.all(task => task.ended is not none),
     unread_signals: if run.finished is none { [] } else { run.unread_signals() },
   }
+}
+
+// The history, with the inputs that are new to it.
+fn with_inputs<Step: Owned + Copy + Equal + Json, Result: Owned + Copy, Signal: Owned + Copy>(
+  stored: [Event<Step, Result, Signal>],
+  inputs: [Input<Step, Result, Signal>],
+  now: Moment,
+) -> History<Step, Result, Signal> {
+  claim if succeeds {
+    stored.size <= result.events.size and identical(result.events[..stored.size], stored)
+  }
+
+  var run = open(stored, inputs, now)
+  for index, input in inputs {
+    if run.has_received(input) { continue }
+    run.record(:received(input), now) catch flaw { fail BadInput { index, flaw } }
+  }
+
+  run
 }
 
 fn open<Step: Owned + Copy, Result: Owned + Copy, Signal: Owned + Copy>(

@@ -3,7 +3,7 @@
 // In each function, the events before `since` are those that the host has already had commands for.
 
 import ./commands { Command }
-import ./events { Event, Key, id_of }
+import ./events { Event, Key, Outcome, id_of }
 import ./history { wait_at_end }
 
 // Each command is one that the history calls for.
@@ -167,6 +167,29 @@ internal spec fn is_called_off<Step, Result, Signal>(
       :decided(:cancel_task(canceled)) => canceled == task
       :decided(:finish(_)) => true
       else => false
+    }
+  }
+}
+
+// What the run finished with, or none if it hasn't.
+internal spec fn is_outcome<Step, Result, Signal>(
+  outcome: Outcome<Result>?,
+  events: [Event<Step, Result, Signal>],
+) -> Bool {
+  match outcome {
+    some(told) => any event in events {
+      event.fact is :decided(:finish(real)) and identical(told, real)
+    }
+    none => every event in events { event.fact is not :decided(:finish(_)) }
+  }
+}
+
+internal spec fn have_all_ended<Step, Result, Signal>(
+  events: [Event<Step, Result, Signal>],
+) -> Bool {
+  every event in events {
+    if event.fact is :decided(:start_step(task, _) | :start_child(task, _)) {
+      has_ended(events, task)
     }
   }
 }

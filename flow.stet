@@ -160,6 +160,9 @@ internal fn replay<Step: Owned + Copy + Equal + Json, Result: Owned + Copy + Equ
     Step,
   ) -> Result fails Suspended | Canceled | E uses nothing,
 ) -> History<Step, Result, Signal> fails Mismatch<Step, Result> | E {
+  // A run is never left with nothing to wait for.
+  claim if succeeds { result.finished is not none or result.open_wait is not none }
+
   step = copy history.step
   var flow = Flow { now: history.events[0].at, history, clock }
   {
@@ -167,7 +170,7 @@ internal fn replay<Step: Owned + Copy + Equal + Json, Result: Owned + Copy + Equ
     flow.finish(:done(result))
   } catch problem {
     match problem {
-      Suspended(_) => {}
+      Suspended(_) => if not flow.is_suspended { never }  // A workflow can't make one of its own.
       Canceled(_) => flow.finish(:canceled)
 
       // A workflow that turns Suspended into a failure of its own is still just suspended.
@@ -175,8 +178,23 @@ internal fn replay<Step: Owned + Copy + Equal + Json, Result: Owned + Copy + Equ
     }
   }
 
-  if flow.mismatch is some(mismatch) { fail mismatch }
-  take flow.history
+  flow.close()
+}
+
+// This is the only way that a history leaves a Flow.
+fn Flow.close(take self) -> History<Step, Result, Signal> fails Mismatch<Step, Result> {
+  proved require @is_suspended or (@history.finished is some(position) and position < @cursor)
+
+  // Either the mismatch is reported, or the code has made every recorded decision again.
+  claim match @mismatch {
+    some(mismatch) => fails report and identical(report, mismatch)
+    none => succeeds
+      and identical(result, @history)
+      and has_no_decision(result.events, @cursor, result.events.size)
+  }
+
+  if @mismatch is some(mismatch) { fail mismatch }
+  take @history
 }
 
 // The run's id.
