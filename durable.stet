@@ -6,7 +6,9 @@ pub module
 
 import json { Json }
 import ./commands { commands_since }
-import ./duties { are_all_needed, has_no_repeat, have_all_ended, is_outcome, leave_nothing_out }
+import ./duties {
+  are_all_needed, has_endings, has_no_repeat, have_all_ended, is_outcome, leave_nothing_out,
+}
 import ./events
 import ./flow { replay }
 import ./history { History }
@@ -175,8 +177,12 @@ fn with_inputs<Step: Owned + Copy + Equal + Json, Result: Owned + Copy, Signal: 
     stored.size <= result.events.size and identical(result.events[..stored.size], stored)
   }
 
+  claim if succeeds { has_endings(result.events, inputs) }
+
   var run = open(stored, inputs, now)
   for index, input in inputs {
+    invariant has_endings(run.events, inputs[..index])
+
     if run.has_received(input) { continue }
     run.record(:received(input), now) catch flaw { fail BadInput { index, flaw } }
   }

@@ -3,7 +3,7 @@
 // In each function, the events before `since` are those that the host has already had commands for.
 
 import ./commands { Command }
-import ./events { Event, Key, Outcome, id_of }
+import ./events { Event, Input, Key, Outcome, id_of }
 import ./history { wait_at_end }
 
 // Each command is one that the history calls for.
@@ -149,10 +149,7 @@ spec fn is_key<Step, Result, Signal>(
   }
 }
 
-internal spec fn has_ended<Step, Result, Signal>(
-  events: [Event<Step, Result, Signal>],
-  task: Int,
-) -> Bool {
+spec fn has_ended<Step, Result, Signal>(events: [Event<Step, Result, Signal>], task: Int) -> Bool {
   any event in events { event.fact is :received(:ended(key, _)) and key.task == task }
 }
 
@@ -191,5 +188,15 @@ internal spec fn have_all_ended<Step, Result, Signal>(
     if event.fact is :decided(:start_step(task, _) | :start_child(task, _)) {
       has_ended(events, task)
     }
+  }
+}
+
+// Each task that the inputs end has ended in the history.
+internal spec fn has_endings<Step, Result, Signal>(
+  events: [Event<Step, Result, Signal>],
+  inputs: [Input<Step, Result, Signal>],
+) -> Bool {
+  every input in inputs {
+    if input is :ended(key, _) { has_ended(events, key.task) }
   }
 }
