@@ -3,7 +3,7 @@
 
 import json { Json }
 import ./events { Decision, Event, Key, Outcome, Wait, Waker }
-import ./history { History, has_no_decision }
+import ./history { History, fits_wait, has_no_decision }
 
 // How a call leaves a workflow that can't go on yet. Let it pass. Catching it gains nothing, since
 // nothing more is recorded, and what the workflow returns is ignored.
@@ -120,6 +120,18 @@ spec fn Flow.was_woken_by(self, waker: Waker) -> Bool {
     and event.fact is :decided(:wake(recorded))
     and recorded == waker
     and @now == event.at
+}
+
+spec fn ended_with<Step, Result, Signal>(
+  events: [Event<Step, Result, Signal>],
+  task: Task,
+  outcome: Outcome<Result>,
+) -> Bool {
+  any event in events {
+    event.fact is :received(:ended(key, real))
+      and key.task == task.number
+      and identical(real, outcome)
+  }
 }
 
 spec fn marked_version<Step, Result, Signal>(
@@ -245,6 +257,12 @@ pub fn Flow.all(edit self, tasks: [Task]) -> List<Result> fails Suspended | Canc
 // Waits for all of the tasks to end, and says how each did. If the run is canceled, this cancels
 // the tasks and still waits for them, so that the workflow learns which of them had an effect.
 pub fn Flow.settle(edit self, tasks: [Task]) -> List<Outcome<Result>> fails Suspended {
+  // Canceled or not, it only returns with the outcome that each task really had.
+  claim if succeeds {
+    result.size == tasks.size
+      and every index, task in tasks { ended_with(@history.events, task, result[index]) }
+  }
+
   var is_stopping = false
   for index, task in tasks {
     wait = Wait { tasks: [task.number] }
@@ -274,6 +292,8 @@ pub fn Flow.sleep(edit self, duration: Duration) fails Suspended | Canceled {
 
 // Afterward, `now` is when the run really woke, which is later if the host was down.
 pub fn Flow.sleep_until(edit self, deadline: Moment) fails Suspended | Canceled {
+  claim if succeeds { @now >= deadline }
+
   _ = @wait_for(Wait { deadline })
 }
 
@@ -306,8 +326,8 @@ pub fn Flow.select(
   // The winner is the one in the history.
   claim if succeeds {
     match result {
-      :task(task, outcome) => @was_woken_by(:task(task.number))
-        and identical(@history.task_outcome(task.number), some(outcome))
+      :task(task, outcome) =>
+        @was_woken_by(:task(task.number)) and ended_with(@history.events, task, outcome)
       :signal(signal) => any event in @history.events {
         @was_woken_by(:signal(event.position))
           and event.fact is :received(:signal(_, sent))
@@ -503,6 +523,7 @@ fn Flow.next_waker(
   }
 
   // The code only gets past a wake that it could have had.
+  claim if succeeds { fits_wait(result, wait, @now) }
   claim if succeeds and result is :cancel { hears_cancel }
   claim if succeeds and result is :signal(position) {
     position < @history.events.size

@@ -68,6 +68,23 @@ internal type History<Step: Owned + Copy, Result: Owned + Copy, Signal: Owned + 
   // A run decides nothing once it has finished, and it's waiting if its last decision was to wait.
   claim if @finished is some(position) { has_no_decision(@events, position + 1, @events.size) }
   claim @open_wait == wait_at_end(@events)
+  claim every position, event in @events {
+    if event.fact is :decided(:wait(wait))
+        and has_no_decision(@events, position + 1, @events.size) {
+      @open_wait == wait
+    }
+  }
+
+  // Even a stored wake isn't by a task outside its wait, or by a deadline that hadn't come.
+  claim every later, wake in @events {
+    every earlier in 0..later {
+      if wake.fact is :decided(:wake(waker))
+          and @events[earlier].fact is :decided(:wait(wait))
+          and has_no_decision(@events, earlier + 1, later) {
+        fits_wait(waker, wait, wake.at)
+      }
+    }
+  }
 
   // The indexes have every event that they should.
   claim every position, event in @events {
@@ -128,6 +145,14 @@ internal spec fn has_no_decision<Step, Result, Signal>(
 ) -> Bool {
   every position, event in events {
     if from <= position < to { event.fact is :received(_) }
+  }
+}
+
+internal spec fn fits_wait(waker: Waker, wait: Wait, at: Moment) -> Bool {
+  match waker {
+    :task(task) => wait.tasks.has(task)
+    :deadline => wait.deadline is some(due) and due <= at
+    :signal(_) | :cancel => true
   }
 }
 
