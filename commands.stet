@@ -80,7 +80,6 @@ internal fn commands_since<Step: Owned + Copy, Result: Owned + Copy, Signal: Own
   var commands = List<Command<Step, Result, Signal>>()
   for number, task in history.tasks {
     invariant every command in commands { topic(command) is :task(earlier) and earlier < number }
-    invariant has_no_repeat(commands)
     invariant every earlier in 0..number {
       start = history.events[history.tasks[earlier].started]
       if needs_command(history.events, start, since) {

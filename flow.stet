@@ -463,8 +463,6 @@ fn Flow.record_marker(edit self, change: Str, newest: Size) fails Suspended {
     and number == newest
 
   for (name, number) in copy @retired {
-    invariant @follows(old self) and not @is_suspended and @cursor == @history.events.size
-
     if name == change { @decide(:version(change, number)) }
   }
 

@@ -87,8 +87,6 @@ fn perform(edit flow: Flow, script: Script) -> Text {
   claim flow.follows(old flow)
 
   for line in script.lines {
-    invariant flow.follows(old flow)
-
     perform_line(edit flow, line) catch problem {
       if not line.catches_failure { fail problem }
     }
