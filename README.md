@@ -102,26 +102,26 @@ To add a step, put it under `if flow.version("fraud check") >= 1 { … }`. Runs 
 ## What's proved, and what's tested
 The proofs are made with steps, results and signals that are texts, Ints and the demo's types. They're about calls that end, so they don't rule out a panic.
 
-**Proved of `advance` and `resume`,** for any stored events, inputs and time. proved.stet shows these for any sequence of calls on `flow`, whether or not the workflow catches their failures.
+**Proved of `advance` and `resume`,** for any stored events, inputs and time. proved.stet shows these at texts, for any sequence of calls on `flow`, whether or not the workflow catches their failures.
 - A turn only adds events after the stored ones. A task that the inputs end has ended in that history.
 - Its commands are exactly those that the history calls for: the new ones from `advance`, and all that are still needed from `resume`. That covers running and stopping steps, starting and canceling children, telling a parent the outcome, and `wake_at`. None is given twice in a turn.
 - So a step that has ended is never issued, and after a crash every other one is run, or stopped if it was canceled. Each has the key and the step that the history recorded.
-- `outcome` and `is_settled` agree with the history, and a run that hasn't finished is waiting.
+- `outcome` and `is_settled` agree with the history.
 
 **Proved of the replay:**
 - Nothing new is decided until the replay has passed every recorded decision. When the code starts or cancels a task, waits or finishes, that has to match the next recorded decision. The first that doesn't is the `Mismatch`, and then there's no turn, whatever the workflow does next.
 - A wait whose end is recorded ends in the same way, at the same `flow.now`, and `select` returns that winner.
 - When a wait is first decided, it goes to the earliest of its tasks, the unread signals that it accepts and a cancel that it listens for, if that came in time. Otherwise it goes to the deadline, once that has come. `sleep_until` never returns early.
-- `settle` returns how each task really ended, even in a canceled run.
+- What `settle` returns is how each task really ended, even in a canceled run.
 - `version` gives a run that's past that point its marker's version, or 0 if it has none, and adds nothing to its history. Any other run gets the newest. Asking again gives the same answer.
 - No two keys have the same `id()`, and none is an id that a host can give a run.
 
-**Checked on every call:** that the stored events are in order and fit together.
+**Checked on every call:** that the stored events are in order and fit together, that only a wait or a mismatch suspends a workflow, and that `settle` has waited for all of its tasks.
 
 **Only tested:**
 - That a sound history loads, that valid inputs are accepted and signals and cancels are recorded, and that unchanged code never departs from its own history. The proofs say what a turn holds, and not that there is one.
 - Which decisions each call on `flow` asks for, and whether its wait listens for signals and a cancel. That includes what `race` and a cancel stop, `uncancelable` and `retire_version`.
-- What `step`, `all`, `race` and `receive` hand back, `unread_signals`, the wording of reports, and the JSON of events.
+- What `step`, `all`, `race` and `receive` hand back, `unread_signals`, that a `Mismatch` reaches the host unchanged, the wording of reports, and the JSON of events.
 - That parents and children work together, and that a replay's time stays in step with its history.
 
 Besides examples, generated workflows are resumed from every point of their histories, and each of their waits is judged by a plain search. They're also changed twice under a marker, and run with three generations of children on a host that crashes in the middle of writes. The demo's shop is run by several such hosts at once.
