@@ -1,7 +1,7 @@
 // Steps, results and signals that JSON doesn't give back as they were.
 
 import durable
-import json { RawJson }
+import json { Json, RawJson }
 import ./helpers { hour, key }
 
 fn forward(edit flow: durable.Flow<Text, Text, RawJson>, _step: Text) -> Text {
@@ -14,4 +14,71 @@ test "a run that has read a webhook's body still resumes, although storage drops
   stored = json.decode<List<durable.Event<Text, Text, RawJson>>>(json.encode(turn.events))
   expect durable.resume(stored, hour(0), forward).commands == turn.commands
   expect turn.commands == [:run_step(key(0), "file [1,2]")]
+}
+
+// JSON skips the hint, and drops the spaces in the body.
+data Parcel { label: Text, hint: Text = "", body: RawJson }
+Parcel is Json { skip hint }
+
+type Flow = durable.Flow<Parcel, Parcel, Parcel>
+type Input = durable.Input<Parcel, Parcel, Parcel>
+type Event = durable.Event<Parcel, Parcel, Parcel>
+
+type Spaces = Int where 0 <= it <= 2
+data Packing { label: Text, hint: Text, spaces: Spaces }
+
+fn Packing.parcel(self) -> Parcel {
+  Parcel { label: @label, hint: @hint, body: json.decode<RawJson>("[{" ".repeat(@spaces)}]") }
+}
+
+// All that can be seen of a parcel, in the part that JSON keeps.
+fn Parcel.seen(self) -> Parcel {
+  Parcel { label: "{@label} {@hint} {@body.text()}", body: json.encode_raw(0) }
+}
+
+// Each step tells what the workflow saw last.
+fn relay(edit flow: Flow, first: Parcel) -> Parcel {
+  var latest = first.seen()
+  loop {
+    latest = match flow.race([flow.start_step(latest)], accepts: _ => true) {
+      :task(_, :done(parcel)) | :signal(parcel) => parcel.seen()
+      else => return latest
+    }
+  }
+}
+
+type Arrival = result(Packing) | signal(Packing)
+type Arrivals = List<Arrival> where it.size <= 6
+
+// Stores each event as a row of JSON, and checks that a crash just after that changes nothing.
+fn give(edit history: List<Event>, input: Input) {
+  turn = durable.advance(history, [input], hour(0), relay)
+  for event in turn.events { history.push(json.decode<Event>(json.encode(event))) }
+  resumed = durable.resume(history, hour(0), relay)
+  expect resumed.events.is_empty() and turn.commands.all(command => resumed.commands.has(command))
+}
+
+test "whatever JSON loses of its inputs, a run resumes with the decisions that it made" (
+  first: Packing,
+  is_child: Bool,
+  arrivals: Arrivals,
+) {
+  var history = List<Event>()
+  run = if is_child { key(0).id() } else { "run" }
+  start: Input = if is_child {
+    :start_child(key(0), first.parcel())
+  } else {
+    :start(run, first.parcel())
+  }
+
+  give(edit history, start)
+  for task, arrival in arrivals {
+    give(edit history, match arrival {
+      :result(packing) => :ended(durable.Key { run, task }, :done(packing.parcel()))
+      :signal(packing) => :signal("{task}", packing.parcel())
+    })
+  }
+
+  // The start is still known for a repeat.
+  expect durable.advance(history, [start], hour(0), relay).events.is_empty()
 }
