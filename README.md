@@ -73,6 +73,7 @@ demo/ is a fuller start: a shop's order fulfilment, with a child workflow, retri
 
 - **Suspending.** A call that has to wait fails with `Suspended`, which you let pass. Catching it can't harm the history, but a `loop` that retries on `catch _` would never end. A step that goes wrong should say so in its result.
 - **Determinism.** The compiler refuses a workflow that uses the clock, random numbers or any other port. Do those in a step.
+- **Values.** Steps, results and signals are `Json`. A workflow sees each input as it's read back from storage, even the first time, so without the fields that JSON skips.
 - **Composing.** Pass `edit flow` to your own functions. To run sequences of steps side by side, make them children.
 - **Canceling.** When a run gets the input `:cancel`, a sleep, a `receive` or a `select` fails with `Canceled`. The other waits first cancel their tasks and see how they end, so `step` still returns a result that couldn't be stopped. From then on, starting a task or waiting for something new fails with `Canceled`, except inside `uncancelable`. A workflow that lets `Canceled` out ends as `:canceled`. A run that finishes cancels the tasks that it leaves behind.
 

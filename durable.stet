@@ -90,7 +90,7 @@ internal spec fn Turn.reports(
 // Gives a run its inputs, and runs its workflow until that needs something that hasn't happened. A
 // new run has an empty history, and its first input is a start. If this fails there's nothing to
 // store or do, and the run hasn't received the inputs.
-pub fn advance<Step: Owned + Copy + Equal + Json, Result: Owned + Copy + Equal + Json, Signal: Owned + Copy, E>(
+pub fn advance<Step: Owned + Copy + Equal + Json, Result: Owned + Copy + Equal + Json, Signal: Owned + Copy + Json, E>(
   stored: [Event<Step, Result, Signal>],
   inputs: [Input<Step, Result, Signal>],
   now: Moment,
@@ -168,7 +168,7 @@ fn Turn.of<Step: Owned + Copy, Result: Owned + Copy, Signal: Owned + Copy>(
 }
 
 // The history, with the inputs that are new to it.
-fn with_inputs<Step: Owned + Copy + Equal + Json, Result: Owned + Copy, Signal: Owned + Copy>(
+fn with_inputs<Step: Owned + Copy + Equal + Json, Result: Owned + Copy + Json, Signal: Owned + Copy + Json>(
   stored: [Event<Step, Result, Signal>],
   inputs: [Input<Step, Result, Signal>],
   now: Moment,
@@ -184,19 +184,22 @@ fn with_inputs<Step: Owned + Copy + Equal + Json, Result: Owned + Copy, Signal: 
     invariant has_endings(run.events, inputs[..index])
 
     if run.has_received(input) { continue }
-    run.record(:received(input), now) catch flaw { fail BadInput { index, flaw } }
+    run.record(:received(input.as_stored() else input), now) catch flaw {
+      fail BadInput { index, flaw }
+    }
   }
 
   run
 }
 
-fn open<Step: Owned + Copy, Result: Owned + Copy, Signal: Owned + Copy>(
+fn open<Step: Owned + Copy + Json, Result: Owned + Copy + Json, Signal: Owned + Copy + Json>(
   stored: [Event<Step, Result, Signal>],
   inputs: [Input<Step, Result, Signal>],
   now: Moment,
 ) -> History<Step, Result, Signal> {
   if not stored.is_empty() { return History.load(stored) }
-  History.begin(inputs.first() else fail NotStarted {}, now) catch flaw {
+  first = inputs.first() else fail NotStarted {}
+  History.begin(first.as_stored() else first, now) catch flaw {
     if flaw is :not_a_start { fail NotStarted {} }
     fail BadInput { index: 0, flaw }
   }

@@ -45,6 +45,20 @@ pub type Input<Step, Result, Signal> =
 // In a line like this one, the name Signal would mean std's port.
 pub Input<Step: Json, Result: Json, Sent: Json> is Json
 
+// The input as storage will give it back, or none if it won't. That's what every later replay sees,
+// so the first has to see it too.
+internal fn Input.as_stored<Step: Owned + Copy + Json, Result: Owned + Copy + Json, Signal: Owned + Copy + Json>(
+  self,
+) -> Input<Step, Result, Signal>? {
+  match self {
+    :start(id, step) => :start(id, try stored_copy(step))
+    :start_child(key, step) => :start_child(key, try stored_copy(step))
+    :ended(key, :done(result)) => :ended(key, :done(try stored_copy(result)))
+    :signal(id, signal) => :signal(id, try stored_copy(signal))
+    :ended(_, :canceled) | :cancel => self
+  }
+}
+
 // What a workflow stopped for. The first of these to happen wakes it.
 pub data Wait { tasks: List<Size> = [], deadline: Moment? = none }
 
@@ -131,4 +145,9 @@ pub Event<Step: Json, Result: Json, Sent: Json> is Json
 // values also count as the same if they're stored alike.
 internal fn is_same<T: Equal + Json>(a: T, b: T) -> Bool {
   a == b or json.encode(a) == json.encode(b)
+}
+
+// What's read back from a value's JSON, which lacks its skipped fields and a RawJson's spaces.
+fn stored_copy<T: Owned + Json>(value: T) -> T? {
+  json.try_decode<T>(json.encode_deep(value) catch _ { return none })
 }
