@@ -1,7 +1,7 @@
 // Steps, results and signals that JSON doesn't give back as they were.
 
 import durable
-import json { Json, RawJson }
+import json { Json, RawJson, Tree }
 import ./helpers { hour, key }
 
 fn forward(edit flow: durable.Flow<Text, Text, RawJson>, _step: Text) -> Text {
@@ -81,4 +81,32 @@ test "whatever JSON loses of its inputs, a run resumes with the decisions that i
 
   // The start is still known for a repeat.
   expect durable.advance(history, [start], hour(0), relay).events.is_empty()
+}
+
+// JSON writes a Tree of any depth, but only reads one of up to 100 levels.
+type TreeFlow = durable.Flow<Tree, Tree, Tree>
+type TreeEvent = durable.Event<Tree, Tree, Tree>
+
+fn wrapped(take tree: Tree, levels: Int) -> Tree {
+  var outer = tree
+  for _ in 0..levels { outer = :list([outer]) }
+  outer
+}
+
+fn wrap_signal(edit flow: TreeFlow, _step: Tree) -> Tree {
+  flow.step(wrapped(flow.receive(_ => true), 1))
+}
+
+test "a signal that's nested as deeply as JSON allows can't leave a history unreadable" {
+  body = json.decode<Tree>("[".repeat(100) + "]".repeat(100))
+  turn = durable.advance(
+    [],
+    [:start("run", :null), :signal("hook", body)],
+    hour(0),
+    wrap_signal,
+  ) catch _ {
+    return
+  }
+
+  expect json.decode<List<TreeEvent>>(json.encode(turn.events)) succeeds
 }
