@@ -110,3 +110,54 @@ test "a signal that's nested as deeply as JSON allows can't leave a history unre
 
   expect json.decode<List<TreeEvent>>(json.encode(turn.events)) succeeds
 }
+
+// Everywhere that a history keeps one of the user's values.
+type Place = start | start_child | result | signal | step | child | outcome
+
+fn use_at(edit flow: TreeFlow, place: Place, value: Tree) -> Tree {
+  match place {
+    :step => flow.step(value)
+    :child => flow.child(value)
+    :outcome => value
+    :start | :start_child | :result | :signal => flow.step(:null)
+  }
+}
+
+// The history after a turn that has the value in that place.
+fn history_with(place: Place, value: Tree, is_resumed: Bool) -> List<TreeEvent> {
+  start = TreeEvent { position: 0, at: hour(0), fact: :received(:start("run", :null)) }
+  if is_resumed {
+    return [start].list()
+      + durable.resume([start], hour(0), (edit flow, _) => use_at(edit flow, place, value)).events
+  }
+
+  waiting = durable.advance([start], [], hour(0), (edit flow, _) => flow.step(:null)).events
+  stored: List<TreeEvent> = if place is :result { [start].list() + waiting } else { [] }
+  inputs: List<durable.Input<Tree, Tree, Tree>> = match place {
+    :start => [:start("run", value)]
+    :start_child => [:start_child(key(0), value)]
+    :result => [:ended(key(0), :done(value))]
+    :signal => [:start("run", :null), :signal("hook", value)]
+    :step | :child | :outcome => [:start("run", :null)]
+  }
+
+  stored
+    + durable.advance(
+      stored,
+      inputs,
+      hour(0),
+      (edit flow, _) => use_at(edit flow, place, value),
+    ).events
+}
+
+test "wherever a value goes, there's a turn exactly if its events can be read back" {
+  place = each(Place.all)
+  is_resumed = place is :step | :child | :outcome and each(false, true)
+  levels = each(0, 100, 101, 300)
+  history = history_with(place, wrapped(:null, levels), is_resumed) catch _ {
+    expect levels > 100
+    return
+  }
+
+  expect json.decode<List<TreeEvent>>(json.encode(history)) == history
+}
