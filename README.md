@@ -73,7 +73,7 @@ demo/ is a fuller start: a shop's order fulfilment, with a child workflow, retri
 
 - **Suspending.** A call that has to wait fails with `Suspended`, which you let pass. Catching it can't harm the history, but a `loop` that retries on `catch _` would never end. A step that goes wrong should say so in its result.
 - **Determinism.** The compiler refuses a workflow that uses the clock, random numbers or any other port. Do those in a step.
-- **Values.** Steps, results and signals are `Json`. A workflow sees each input as it's read back from storage, even the first time, so without the fields that JSON skips.
+- **Values.** Steps, results and signals are `Json`. A workflow sees each input as it's read back from storage, even the first time, so without the fields that JSON skips. A value that can't be read back, such as a `json.Tree` of over 100 levels, is refused: as `BadInput` if the host gave it, and as `BadDecision` if the workflow made it.
 - **Composing.** Pass `edit flow` to your own functions. To run sequences of steps side by side, make them children.
 - **Canceling.** When a run gets the input `:cancel`, a sleep, a `receive` or a `select` fails with `Canceled`. The other waits first cancel their tasks and see how they end, so `step` still returns a result that couldn't be stopped. From then on, starting a task or waiting for something new fails with `Canceled`, except inside `uncancelable`. A workflow that lets `Canceled` out ends as `:canceled`. A run that finishes cancels the tasks that it leaves behind.
 
@@ -91,7 +91,7 @@ Call `advance(history, inputs, now, workflow)` whenever something happens to a r
 | `:deliver(run, inputs)` | Give those inputs to that run, whose history may be empty. This starts and cancels children, and tells their parents |
 | `:wake_at(moment)` | Call `advance` then, with no inputs |
 
-A finished run has an `outcome`, and hands back its `unread_signals`. If a call fails, with `Mismatch`, `DamagedHistory`, `NotStarted`, `BadInput` or the workflow's own failure, there's nothing to store or do, and the run hasn't received the inputs.
+A finished run has an `outcome`, and hands back its `unread_signals`. If a call fails, with `Mismatch`, `DamagedHistory`, `NotStarted`, `BadInput`, `BadDecision` or the workflow's own failure, there's nothing to store or do, and the run hasn't received the inputs.
 
 Each call replays the whole history, at about 0.1 s for a million events, apart from loading them. A step takes four. So pass inputs in batches where you can, and split very long work among children.
 

@@ -36,6 +36,7 @@ pub type Waker = events.Waker
 // Why a call is refused.
 pub type Mismatch<Step, Result> = flow.Mismatch<Step, Result>
 pub type Departure<Step, Result> = flow.Departure<Step, Result>
+pub type BadDecision<Step, Result> = flow.BadDecision<Step, Result>
 pub type DamagedHistory = history.DamagedHistory
 pub type Flaw = history.Flaw
 
@@ -99,7 +100,7 @@ pub fn advance<Step: Owned + Copy + Equal + Json, Result: Owned + Copy + Equal +
     Step,
   ) -> Result fails Suspended | Canceled | E uses nothing,
 ) -> Turn<Step, Result, Signal>
-    fails Mismatch<Step, Result> | DamagedHistory | NotStarted | BadInput | E {
+    fails Mismatch<Step, Result> | BadDecision<Step, Result> | DamagedHistory | NotStarted | BadInput | E {
   // There's only a turn if the replay found no mismatch, and it reports just what that left.
   // proved.stet goes on from here, to the stored events and the turn alone.
   claim if with_inputs(stored, inputs, now) returns before {
@@ -135,7 +136,8 @@ pub fn resume<Step: Owned + Copy + Equal + Json, Result: Owned + Copy + Equal + 
     edit Flow<Step, Result, Signal>,
     Step,
   ) -> Result fails Suspended | Canceled | E uses nothing,
-) -> Turn<Step, Result, Signal> fails Mismatch<Step, Result> | DamagedHistory | NotStarted | E {
+) -> Turn<Step, Result, Signal>
+    fails Mismatch<Step, Result> | BadDecision<Step, Result> | DamagedHistory | NotStarted | E {
   // As for `advance`, but with the commands that the whole history calls for.
   claim if History.load(stored) returns before {
     if replay(before, now, workflow) returns after {
@@ -184,9 +186,8 @@ fn with_inputs<Step: Owned + Copy + Equal + Json, Result: Owned + Copy + Json, S
     invariant has_endings(run.events, inputs[..index])
 
     if run.has_received(input) { continue }
-    run.record(:received(input.as_stored() else input), now) catch flaw {
-      fail BadInput { index, flaw }
-    }
+    kept = input.as_stored() else fail BadInput { index, flaw: :unreadable }
+    run.record(:received(kept), now) catch flaw { fail BadInput { index, flaw } }
   }
 
   run
@@ -199,7 +200,8 @@ fn open<Step: Owned + Copy + Json, Result: Owned + Copy + Json, Signal: Owned + 
 ) -> History<Step, Result, Signal> {
   if not stored.is_empty() { return History.load(stored) }
   first = inputs.first() else fail NotStarted {}
-  History.begin(first.as_stored() else first, now) catch flaw {
+  kept = first.as_stored() else fail BadInput { index: 0, flaw: :unreadable }
+  History.begin(kept, now) catch flaw {
     if flaw is :not_a_start { fail NotStarted {} }
     fail BadInput { index: 0, flaw }
   }

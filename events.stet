@@ -107,6 +107,18 @@ internal fn Decision.matches<Step: Equal + Json, Result: Equal + Json>(
   }
 }
 
+// Whether storage will give back a decision that matches this one, as every later replay needs.
+internal fn Decision.reads_back<Step: Owned + Equal + Json, Result: Owned + Equal + Json>(
+  self,
+) -> Bool {
+  match self {
+    :start_step(_, step) | :start_child(_, step) =>
+      stored_copy(step) is some(stored) and is_same(stored, step)
+    :finish(:done(result)) => stored_copy(result) is some(stored) and is_same(stored, result)
+    :finish(:canceled) | :cancel_task(_) | :wait(_) | :wake(_) | :version(_, _) => true
+  }
+}
+
 // Says what a run does, as in "cancels task 2".
 internal fn Decision.describe<Step: Json, Result: Json>(self) -> Text {
   match self {
@@ -147,7 +159,8 @@ internal fn is_same<T: Equal + Json>(a: T, b: T) -> Bool {
   a == b or json.encode(a) == json.encode(b)
 }
 
-// What's read back from a value's JSON, which lacks its skipped fields and a RawJson's spaces.
+// What's read back from a value's JSON, which lacks its skipped fields and a RawJson's spaces. Some
+// values are written but can't be read, such as a Tree of over 100 levels.
 fn stored_copy<T: Owned + Json>(value: T) -> T? {
   json.try_decode<T>(json.encode_deep(value) catch _ { return none })
 }

@@ -40,6 +40,15 @@ Mismatch<Step: Json, Result: Json> is Shown {
   }
 }
 
+// The workflow made a step or a result that storage wouldn't give back, which would lose the run.
+pub data BadDecision<Step, Result> { decision: Decision<Step, Result> }
+
+BadDecision<Step: Json, Result: Json> is Shown {
+  fn text(self) -> Text {
+    "the code {@decision.describe()}, which can't be read back from its JSON"
+  }
+}
+
 // A step or a child that a workflow has started.
 pub type Task { number: Size }
 Task is Equal
@@ -171,11 +180,12 @@ internal fn replay<Step: Owned + Copy + Equal + Json, Result: Owned + Copy + Equ
     edit Flow<Step, Result, Signal>,
     Step,
   ) -> Result fails Suspended | Canceled | E uses nothing,
-) -> History<Step, Result, Signal> fails Mismatch<Step, Result> | E {
+) -> History<Step, Result, Signal> fails Mismatch<Step, Result> | BadDecision<Step, Result> | E {
   // A run is never left with nothing to wait for.
   claim if succeeds { result.finished is not none or result.open_wait is not none }
 
   step = copy history.step
+  first_new = history.events.size
   var flow = Flow { now: history.events[0].at, history, clock }
   {
     result = workflow(edit flow, step)
@@ -190,7 +200,14 @@ internal fn replay<Step: Owned + Copy + Equal + Json, Result: Owned + Copy + Equ
     }
   }
 
-  flow.close()
+  run = flow.close()
+  for event in run.events[first_new..] {
+    if event.fact is :decided(decision) and not decision.reads_back() {
+      fail BadDecision { decision }
+    }
+  }
+
+  run
 }
 
 // This is the only way that a history leaves a Flow.

@@ -18,6 +18,7 @@ pub table Flaw    | reason: Str {
   was_canceled    | "it has a result for a task that was said to be canceled"
   repeated        | "it repeats an earlier event"
   impossible      | "no workflow could have decided that there"
+  unreadable      | "it has a value that can't be read back from its JSON"
 }
 
 // The stored events aren't ones that this package wrote, whole and in order.

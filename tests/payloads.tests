@@ -1,6 +1,6 @@
 // Steps, results and signals that JSON doesn't give back as they were.
 
-import durable
+import durable { BadInput }
 import json { Json, RawJson, Tree }
 import ./helpers { hour, key }
 
@@ -86,6 +86,7 @@ test "whatever JSON loses of its inputs, a run resumes with the decisions that i
 // JSON writes a Tree of any depth, but only reads one of up to 100 levels.
 type TreeFlow = durable.Flow<Tree, Tree, Tree>
 type TreeEvent = durable.Event<Tree, Tree, Tree>
+type BadDecision = durable.BadDecision<Tree, Tree>
 
 fn wrapped(take tree: Tree, levels: Int) -> Tree {
   var outer = tree
@@ -99,16 +100,10 @@ fn wrap_signal(edit flow: TreeFlow, _step: Tree) -> Tree {
 
 test "a signal that's nested as deeply as JSON allows can't leave a history unreadable" {
   body = json.decode<Tree>("[".repeat(100) + "]".repeat(100))
-  turn = durable.advance(
-    [],
-    [:start("run", :null), :signal("hook", body)],
-    hour(0),
-    wrap_signal,
-  ) catch _ {
-    return
+  inputs: List<durable.Input<Tree, Tree, Tree>> = [:start("run", :null), :signal("hook", body)]
+  expect durable.advance([], inputs, hour(0), wrap_signal) fails BadDecision {
+    decision: :start_step(0, _),
   }
-
-  expect json.decode<List<TreeEvent>>(json.encode(turn.events)) succeeds
 }
 
 // Everywhere that a history keeps one of the user's values.
@@ -152,12 +147,16 @@ fn history_with(place: Place, value: Tree, is_resumed: Bool) -> List<TreeEvent> 
 
 test "wherever a value goes, there's a turn exactly if its events can be read back" {
   place = each(Place.all)
-  is_resumed = place is :step | :child | :outcome and each(false, true)
+  is_decided = place is :step | :child | :outcome
+  is_resumed = is_decided and each(false, true)
   levels = each(0, 100, 101, 300)
-  history = history_with(place, wrapped(:null, levels), is_resumed) catch _ {
-    expect levels > 100
-    return
+  value = wrapped(:null, levels)
+  if levels <= 100 {
+    history = history_with(place, value, is_resumed)
+    expect json.decode<List<TreeEvent>>(json.encode(history)) == history
+  } else if is_decided {
+    expect history_with(place, value, is_resumed) fails BadDecision { .. }
+  } else {
+    expect history_with(place, value, is_resumed) fails BadInput { flaw: :unreadable, .. }
   }
-
-  expect json.decode<List<TreeEvent>>(json.encode(history)) == history
 }

@@ -54,6 +54,9 @@ test "a refusal says what's wrong, and where" {
     == "input 2 is refused: it names a task that this run hasn't started"
   expect "{DamagedHistory { position: 7, flaw: :out_of_order }}"
     == "the history is damaged at event 7: its position or its time is out of order"
+  unreadable = durable.BadDecision<Text, Text> { decision: :start_step(0, "mix") }
+  expect "{unreadable}"
+    == `the code starts task 0 as the step "mix", which can't be read back from its JSON`
 
   signaled = Mismatch { position: 4, recorded: :wake(:signal(2)), instead: :refused_signal }
   expect "{signaled}"
