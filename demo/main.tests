@@ -15,3 +15,12 @@ test "the card is charged once, although the host crashes" {
     `hour 24: what really happened: [charge(2500), book_courier("kettle")]`,
   ]
 }
+
+test "a timer from an earlier turn, carried out late, doesn't put off the one that's needed" {
+  var host = Host { now: Moment.epoch(), services: Services(busy_couriers: 0) }
+  for hours in each([1, 168], [168, 1]) {
+    host.carry_out("order", :wake_at(Moment.epoch() + hours * 1h))
+  }
+
+  expect host.timers.get("order") == Moment.epoch() + 1h
+}
