@@ -89,7 +89,7 @@ Call `advance(history, inputs, now, workflow)` whenever something happens to a r
 | `:run_step(key, step)` | Run it, and give the run `:ended(key, :done(result))`. It may have run just before a crash, so use `key.id()` to spot a duplicate |
 | `:cancel_step(key, step)` | Answer `:ended(key, :canceled)` if the step has had no effect and never will. Otherwise treat it as `:run_step` |
 | `:deliver(run, inputs)` | Give those inputs to that run, whose history may be empty. This starts and cancels children, and tells their parents |
-| `:wake_at(moment)` | Call `advance` then, with no inputs |
+| `:wake_at(moment)` | Call `advance` then, with no inputs. If you keep just one timer for a run, keep the soonest |
 
 A finished run has an `outcome`, and hands back its `unread_signals`. If a call fails, with `Mismatch`, `DamagedHistory`, `NotStarted`, `BadInput`, `BadDecision` or the workflow's own failure, there's nothing to store or do, and the run hasn't received the inputs.
 

@@ -21,8 +21,9 @@ pub type Command<Step, Result, Signal> =
   // how its parent learns its outcome.
   | deliver(run: Text, inputs: List<Input<Step, Result, Signal>>)
 
-  // Call `advance` again at this time, with no inputs. It replaces the run's earlier `wake_at`, and
-  // a call that's early or isn't needed is harmless.
+  // Call `advance` again at this time, with no inputs. A call that's early or isn't needed is
+  // harmless. So to keep one timer for each run, keep the soonest, and not the last to be set,
+  // which may be from an older turn.
   | wake_at(Moment)
 
 pub Command<Step: Json, Result: Json, Sent: Json> is Json

@@ -54,7 +54,7 @@ fn Host.carry_out(edit self, run: Str, command: Command) {
     }
     :cancel_step(key, _) => @give(run, [:ended(key, @services.cancel(key))])
     :deliver(other, inputs) => @give(other, inputs)
-    :wake_at(due) => @timers[run] = due
+    :wake_at(due) => @timers[run] = min(due, @timers.get(run) else due)
   }
 }
 
