@@ -201,13 +201,18 @@ internal fn replay<Step: Owned + Copy + Equal + Json, Result: Owned + Copy + Equ
   }
 
   run = flow.close()
-  for event in run.events[first_new..] {
+  check_readable(run.events[first_new..])
+  run
+}
+
+fn check_readable<Step: Owned + Copy + Equal + Json, Result: Owned + Copy + Equal + Json, Signal>(
+  events: [Event<Step, Result, Signal>],
+) fails BadDecision<Step, Result> {
+  for event in events {
     if event.fact is :decided(decision) and not decision.reads_back() {
       fail BadDecision { decision }
     }
   }
-
-  run
 }
 
 // This is the only way that a history leaves a Flow.
