@@ -7,7 +7,8 @@ pub module
 import json { Json }
 import ./commands { commands_since }
 import ./duties {
-  are_all_needed, has_endings, has_no_repeat, have_all_ended, is_outcome, leave_nothing_out,
+  adds_only_inputs, are_all_needed, has_endings, has_no_repeat, have_all_ended, is_outcome,
+  leave_nothing_out,
 }
 import ./events
 import ./flow { replay }
@@ -180,10 +181,12 @@ fn with_inputs<Step: Owned + Copy + Equal + Json, Result: Owned + Copy + Json, S
   }
 
   claim if succeeds { has_endings(result.events, inputs) }
+  claim if succeeds { adds_only_inputs(stored, result.events, inputs, now) }
 
   var run = open(stored, inputs, now)
   for index, input in inputs {
     invariant has_endings(run.events, inputs[..index])
+    invariant adds_only_inputs(stored, run.events, inputs, now)
 
     if run.has_received(input) { continue }
     kept = input.as_stored() else fail BadInput { index, flaw: :unreadable }

@@ -2,8 +2,9 @@
 //
 // In each function, the events before `since` are those that the host has already had commands for.
 
+import json { Json }
 import ./commands { Command }
-import ./events { Event, Input, Key, Outcome, id_of }
+import ./events { Event, Input, Key, Outcome, id_of, is_stored_form }
 import ./history { wait_at_end }
 
 // Each command is one that the history calls for.
@@ -199,4 +200,28 @@ internal spec fn has_endings<Step, Result, Signal>(
   every input in inputs {
     if input is :ended(key, _) { has_ended(events, key.task) }
   }
+}
+
+// Each event after the stored ones is one of the inputs, at the time that it came.
+internal spec fn adds_only_inputs<Step: Json, Result: Json, Signal: Json>(
+  stored: [Event<Step, Result, Signal>],
+  events: [Event<Step, Result, Signal>],
+  inputs: [Input<Step, Result, Signal>],
+  now: Moment,
+) -> Bool {
+  every position, event in events {
+    if position >= stored.size {
+      event.at == arrival_time(stored, now)
+        and event.fact is :received(kept)
+        and any input in inputs { is_stored_form(kept, input) }
+    }
+  }
+}
+
+// When an input that's given now arrives. A run's time stands still if the host's clock goes back.
+internal spec fn arrival_time<Step, Result, Signal>(
+  stored: [Event<Step, Result, Signal>],
+  now: Moment,
+) -> Moment {
+  if stored.last() is some(latest) and latest.at > now { latest.at } else { now }
 }

@@ -50,13 +50,35 @@ pub Input<Step: Json, Result: Json, Sent: Json> is Json
 internal fn Input.as_stored<Step: Owned + Copy + Json, Result: Owned + Copy + Json, Signal: Owned + Copy + Json>(
   self,
 ) -> Input<Step, Result, Signal>? {
+  claim if result is some(kept) { is_stored_form(kept, self) }
+
   match self {
     :start(id, step) => :start(id, try stored_copy(step))
     :start_child(key, step) => :start_child(key, try stored_copy(step))
-    :ended(key, :done(result)) => :ended(key, :done(try stored_copy(result)))
+    :ended(key, :done(value)) => :ended(key, :done(try stored_copy(value)))
     :signal(id, signal) => :signal(id, try stored_copy(signal))
     :ended(_, :canceled) | :cancel => self
   }
+}
+
+// It's the same input, but for whatever JSON loses of the user's value.
+internal spec fn is_stored_form<Step: Json, Result: Json, Signal: Json>(
+  kept: Input<Step, Result, Signal>,
+  given: Input<Step, Result, Signal>,
+) -> Bool {
+  match (kept, given) {
+    (:start(a, value), :start(b, original)) => a == b and is_kept(value, original)
+    (:start_child(a, value), :start_child(b, original)) => a == b and is_kept(value, original)
+    (:ended(a, :done(value)), :ended(b, :done(original))) => a == b and is_kept(value, original)
+    (:ended(a, :canceled), :ended(b, :canceled)) => a == b
+    (:signal(a, value), :signal(b, original)) => a == b and is_kept(value, original)
+    (:cancel, :cancel) => true
+    else => false
+  }
+}
+
+spec fn is_kept<T: Json>(value: T, original: T) -> Bool {
+  not json.is_lossless<T>() or json.is_copy(value, original)
 }
 
 // What a workflow stopped for. The first of these to happen wakes it.

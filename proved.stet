@@ -6,7 +6,7 @@
 // script makes the same calls and ends in the same way. A new method of Flow needs a case in Call.
 
 import ./durable { Canceled, Task }
-import ./duties { has_endings }
+import ./duties { arrival_time, has_endings }
 import ./flow { quotes }
 
 type Flow = durable.Flow<Text, Text, Text>
@@ -54,6 +54,15 @@ pub fn advance_script(stored: [Event], inputs: [Input], now: Moment, script: Scr
 
   // A task that the inputs end has ended in the history, so it is never issued again.
   claim if succeeds { has_endings(stored + result.events, inputs) }
+
+  // A run only receives what the host gave it, and at the time that it was given.
+  claim if succeeds {
+    every event in result.events {
+      if event.fact is :received(input) {
+        inputs.has(input) and event.at == arrival_time(stored, now)
+      }
+    }
+  }
 
   claim if fails Mismatch(report) and report.position < stored.size { quotes(report, stored) }
 
