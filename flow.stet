@@ -3,7 +3,7 @@
 
 import json { Json }
 import ./events { Decision, Event, Key, Outcome, Wait, Waker }
-import ./history { History, fits_wait, has_no_decision }
+import ./history { History, fits_wait, has_no_decision, is_rightful }
 
 // How a call leaves a workflow that can't go on yet. Let it pass. Catching it gains nothing, since
 // nothing more is recorded, and what the workflow returns is ignored.
@@ -103,6 +103,7 @@ internal spec fn Flow.follows(self, before: Flow<Step, Result, Signal>) -> Bool 
   // Decisions are only added, and only once all of the recorded ones have been made again.
   adds_decisions(before.history.events, @history.events)
     and @cursor >= before.cursor
+    and @clock == before.clock
     and (not has_grown or @cursor >= stored)
     // After a wait or a mismatch has stopped it, nothing is added and the first report stands.
     and if before.is_suspended {
@@ -540,6 +541,24 @@ fn Flow.next_waker(
         and position + 1 < @cursor
         and has_no_decision(@history.events, position + 1, @cursor - 1)
     }
+  }
+
+  // A wake that's new is the one that the events before it and the host's time call for. If there's
+  // none, the run is left waiting.
+  claim if succeeds and @cursor > old @history.events.size {
+    is_rightful(
+      result,
+      @history.events[..@cursor - 1],
+      wait,
+      hears_cancel,
+      hears_signals,
+      accepts,
+      old @clock,
+    )
+  }
+
+  claim if fails and not old @is_suspended and @mismatch is none {
+    is_rightful(none, @history.events, wait, hears_cancel, hears_signals, accepts, old @clock)
   }
 
   // The code only gets past a wake that it could have had.

@@ -330,36 +330,7 @@ internal fn History.waker_for(
 ) -> Waker? {
   require every task in wait.tasks { task < @tasks.size }
 
-  // A task, a signal or a cancel only wins if it came in time, and before all the others that the
-  // wait would take.
-  claim if result is some(waker) and waker is not :deadline {
-    any position, event in @events {
-      is_waker(event, waker)
-        and could_end(@events, position, wait, hears_cancel, hears_signals, accepts)
-        and (wait.deadline is not some(due) or event.at <= due)
-        and every earlier in 0..position {
-          not could_end(@events, earlier, wait, hears_cancel, hears_signals, accepts)
-        }
-    }
-  }
-
-  // The deadline only wins once it has come, and if none of those came in time.
-  claim if result is some(:deadline) {
-    wait.deadline is some(due)
-      and due <= max(now, @events[@events.size - 1].at)
-      and every position, event in @events {
-        if could_end(@events, position, wait, hears_cancel, hears_signals, accepts) {
-          event.at > due
-        }
-      }
-  }
-
-  // The wait only goes on if none of those has come, and nor has the deadline.
-  claim if result is none {
-    (wait.deadline is not some(due) or now < due) and every position in 0..@events.size {
-      not could_end(@events, position, wait, hears_cancel, hears_signals, accepts)
-    }
-  }
+  claim is_rightful(result, @events, wait, hears_cancel, hears_signals, accepts, now)
 
   var arrivals = List<Arrival>()
   for index, task in wait.tasks {
@@ -388,6 +359,43 @@ internal fn History.waker_for(
   }
 
   first_waker(arrivals, wait.deadline, max(now, @latest_time()))
+}
+
+// This is what ends the wait after these events, or none if it goes on.
+internal spec fn is_rightful<Step, Result, Signal>(
+  winner: Waker?,
+  events: [Event<Step, Result, Signal>],
+  wait: Wait,
+  hears_cancel: Bool,
+  hears_signals: Bool,
+  accepts: fn(Signal) -> Bool,
+  now: Moment,
+) -> Bool {
+  match winner {
+    // The wait only goes on if nothing that it would take has come, and nor has the deadline.
+    none => (wait.deadline is not some(due) or now < due) and every position in 0..events.size {
+      not could_end(events, position, wait, hears_cancel, hears_signals, accepts)
+    }
+
+    // The deadline only wins once it has come, and if none of those came in time.
+    some(:deadline) => wait.deadline is some(due)
+      and due <= max(now, events.last()?.at else now)
+      and every position, event in events {
+        if could_end(events, position, wait, hears_cancel, hears_signals, accepts) {
+          event.at > due
+        }
+      }
+
+    // A task, a signal or a cancel only wins if it came in time, and before all of the others.
+    some(waker) => any position, event in events {
+      is_waker(event, waker)
+        and could_end(events, position, wait, hears_cancel, hears_signals, accepts)
+        and (wait.deadline is not some(due) or event.at <= due)
+        and every earlier in 0..position {
+          not could_end(events, earlier, wait, hears_cancel, hears_signals, accepts)
+        }
+    }
+  }
 }
 
 // The event at this position ends one of the wait's tasks, or is a cancel or a signal that it
