@@ -91,6 +91,11 @@ pub unique type Flow<Step: Owned + Copy + Equal + Json, Result: Owned + Copy + E
     @cursor == @history.events.size and @history.open_wait is not none
   }
 
+  // And not by one whose deadline has come.
+  claim if @is_suspended and @mismatch is none and @history.open_wait?.deadline is some(due) {
+    @clock < due
+  }
+
   // These are all that a workflow can call. `uncancelable` only sets a flag around more such calls.
   claim every pub method except [uncancelable] { @follows(old self) }
   claim every pub method except [uncancelable, version] { identical(@versions, old @versions) }
@@ -666,6 +671,7 @@ fn Flow.depart(edit self, position: Size, take instead: Departure<Step, Result>)
 
 fn Flow.suspend(edit self) -> never fails Suspended {
   proved require @cursor == @history.events.size and @history.open_wait is not none
+  proved require @history.open_wait?.deadline is not some(due) or @clock < due
 
   @is_suspended = true
   fail Suspended {}

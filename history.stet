@@ -68,6 +68,7 @@ internal type History<Step: Owned + Copy, Result: Owned + Copy, Signal: Owned + 
 
   // A run decides nothing once it has finished, and it's waiting if its last decision was to wait.
   claim if @finished is some(position) { has_no_decision(@events, position + 1, @events.size) }
+  claim @finished is none or @open_wait is none
   claim @open_wait == wait_at_end(@events)
   claim every position, event in @events {
     if event.fact is :decided(:wait(wait))

@@ -51,6 +51,7 @@ pub fn advance_script(stored: [Event], inputs: [Input], now: Moment, script: Scr
   }
 
   claim if succeeds { is_harmless(result, stored) }
+  claim if succeeds { does_not_oversleep(result, now) }
 
   // A task that the inputs end has ended in the history, so it is never issued again.
   claim if succeeds { has_endings(stored + result.events, inputs) }
@@ -75,6 +76,7 @@ pub fn resume_script(stored: [Event], now: Moment, script: Script) -> Turn {
   }
 
   claim if succeeds { is_harmless(result, stored) }
+  claim if succeeds { does_not_oversleep(result, now) }
   claim if fails Mismatch(report) and report.position < stored.size { quotes(report, stored) }
 
   durable.resume(stored, now, (edit flow, _) => perform(edit flow, script))
@@ -90,6 +92,11 @@ spec fn is_harmless(turn: Turn, stored: [Event]) -> Bool {
         }
       }
     }
+}
+
+// The run isn't left waiting for a time that has come.
+spec fn does_not_oversleep(turn: Turn, now: Moment) -> Bool {
+  every command in turn.commands { command is not :wake_at(due) or now < due }
 }
 
 fn perform(edit flow: Flow, script: Script) -> Text {
