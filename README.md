@@ -75,14 +75,14 @@ demo/ is a fuller start: a shop's order fulfilment, with a child workflow, retri
 - **Determinism.** The compiler refuses a workflow that uses the clock, random numbers or any other port. Do those in a step.
 - **Values.** Steps, results and signals are `Json`. A workflow sees each input as it's read back from storage, even the first time, so without the fields that JSON skips. A value that can't be read back, such as a `json.Tree` of over 100 levels, is refused: as `BadInput` if the host gave it, and as `BadDecision` if the workflow made it.
 - **Composing.** Pass `edit flow` to your own functions. To run sequences of steps side by side, make them children.
-- **Canceling.** When a run gets the input `:cancel`, a sleep, a `receive` or a `select` fails with `Canceled`. The other waits first cancel their tasks and see how they end, so `step` still returns a result that couldn't be stopped. From then on, starting a task or waiting for something new fails with `Canceled`, except inside `uncancelable`. A workflow that lets `Canceled` out ends as `:canceled`. A run that finishes cancels the tasks that it leaves behind.
+- **Canceling.** A workflow learns of the input `:cancel` when it waits. A task that it starts before then may still run, so call `sleep(0s)` first if that matters, as after an `uncancelable` part. A sleep, a `receive` or a `select` fails with `Canceled`. The other waits first cancel their tasks and see how they end, so `step` still returns a result that couldn't be stopped. From then on, starting a task or waiting for something new fails with `Canceled`, except inside `uncancelable`. A workflow that lets `Canceled` out ends as `:canceled`. A run that finishes cancels the tasks that it leaves behind.
 
 ## Writing a host
 Call `advance(history, inputs, now, workflow)` whenever something happens to a run. The inputs are `:start(id, step)`, `:ended(key, outcome)`, `:signal(id, signal)` and `:cancel`, and repeating one is harmless.
 
 1. **Append `turn.events`,** but only if nobody else has appended since you loaded the history. A primary key of the run and `event.position` does that. If somebody has, drop the turn and call again. Events, inputs and commands are all `Json`.
 2. **Then carry out `turn.commands`.**
-3. **After a crash,** or a write whose fate you don't know, call `resume` for each run that wasn't `is_settled`, and treat its turn the same way. `advance` returns just the new commands, and `resume` returns all that are still needed.
+3. **After a crash,** or a write whose fate you don't know, call `resume` for each run that wasn't `is_settled`, and treat its turn the same way. `advance` returns just the new commands, and `resume` returns all that are still needed. If inputs were queued during an outage, give those first, each with its own time as `now`, or a deadline that has since passed will beat them.
 
 | Command | What to do |
 |-|-|
@@ -93,12 +93,14 @@ Call `advance(history, inputs, now, workflow)` whenever something happens to a r
 
 A finished run has an `outcome`, and hands back its `unread_signals`. If a call fails, with `Mismatch`, `DamagedHistory`, `NotStarted`, `BadInput`, `BadDecision` or the workflow's own failure, there's nothing to store or do, and the run hasn't received the inputs.
 
-Each call replays the whole history, at about 0.1 s for a million events, apart from loading them. A step takes four. So pass inputs in batches where you can, and split very long work among children.
+Each call replays the whole history, at about 0.1 s for a million events, apart from loading them. A step takes four. So pass inputs in batches where you can, and split very long work among children. A wait is recorded with all of its tasks, so taking 10,000 tasks one at a time by `select` writes 250 MB, where `all` writes 5 MB.
 
 ## Changing a workflow
 Code that departs from a history fails with a `Mismatch`, which has the position of the first difference, what's recorded there and what the code did. To try new code before you deploy it, call `resume` on stored histories and discard the turns.
 
-To add a step, put it under `if flow.version("fraud check") >= 1 { … }`. Runs that have already passed that point get 0, and the rest get 1 for good. For a further change there, pass `newest: 2`. Once the runs on the old path are settled, drop that path and write `flow.retire_version("fraud check")`. Delete that too when the runs that have the marker are settled.
+To add a step, put it under `if flow.version("fraud check") >= 1 { … }`. Runs that have already passed that point get 0, and the rest get 1 for good. For a further change there, pass `newest: 2`. Once the runs on the old path are settled, and so are their parents, drop that path and write `flow.retire_version("fraud check")`. Delete that too when the same goes for the runs that have the marker.
+
+A settled run is still replayed whenever it's given an input. So without its code, a late signal gets a `Mismatch`, and so does a parent that asks again for an outcome that a crash lost.
 
 ## What's proved, and what's tested
 The proofs are made with steps, results and signals that are texts, Ints and the demo's types. They're about calls that end, so they don't rule out a panic.

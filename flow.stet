@@ -464,7 +464,7 @@ pub fn Flow.version(edit self, change: Str, newest: Size = 1, oldest: Size = 0) 
 }
 
 // Takes the place of `version` once only one path is left. It accepts that version's marker, and
-// records none, so it can be deleted when the runs that have one are settled.
+// records none, so it can be deleted when the runs that have one, and their parents, are settled.
 pub fn Flow.retire_version(edit self, change: Str, number: Size = 1) fails Suspended {
   if @is_suspended { fail Suspended {} }
   position = @next_decision() else {

@@ -168,3 +168,26 @@ test "if two tasks of a canceled race went through, the one that ended first win
   run.give([start(), :cancel], first_van)
   expect run.give([done(1, "blue"), done(0, "red")], first_van).outcome == :done("blue")
 }
+
+fn ship_and_tell(edit flow: Flow, _cake: Text) -> Text {
+  _ = flow.uncancelable((edit inner) => inner.step("charge"))
+  shipping = flow.start_step("ship")
+  _ = flow.step("email")
+  flow.wait(shipping)
+}
+
+test "a workflow only learns of a cancel at a wait, so a step that it starts before then runs" {
+  var run = Run {}
+  run.give([start()], ship_and_tell)
+  run.give([:cancel], ship_and_tell)
+  var careful = copy run
+  expect run.give([done(0, "")], ship_and_tell).commands
+    == [:run_step(key(1), "ship"), :cancel_step(key(2), "email")]
+
+  // A sleep of no time is a wait too.
+  expect careful.give([done(0, "")], (edit flow, _) => {
+    _ = flow.uncancelable((edit inner) => inner.step("charge"))
+    flow.sleep(0s)
+    flow.wait(flow.start_step("ship"))
+  }).outcome == :canceled
+}

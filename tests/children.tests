@@ -55,3 +55,18 @@ test "turning a child into a step is a mismatch" {
   parent.give([start()], bakery)
   expect parent.resume((edit flow, _) => flow.step("icing")) fails Mismatch { position: 1, .. }
 }
+
+test "a settled child still needs its code until its parent has heard from it" {
+  var parent = Run {}, child = Run {}
+  parent.give([start()], bakery)
+  child.give([start_icing()], bakery)
+  expect child.give([:ended(whipping(), :done("cream"))], bakery).is_settled
+
+  // A crash loses the child's report, and the new code has dropped its path.
+  turn = parent.resume(bakery)
+  expect not turn.is_settled and turn.commands == [:deliver("run~0", [start_icing()])]
+  expect child.give([start_icing()], (edit flow, _) => flow.step("pour")) fails Mismatch {
+    position: 1,
+    ..,
+  }
+}

@@ -66,3 +66,15 @@ test "a changed test keeps the signal that was taken, or is a mismatch" {
     instead: :refused_signal,
   }
 }
+
+test "a signal that was queued in an outage only wins if it's given before the run is resumed" {
+  var run = Run {}
+  run.give([start()], vote_by_noon)
+  run.give([done(0, "")], vote_by_noon)
+  is_resumed_first = each(false, true)
+  run.now = hour(20)
+  if is_resumed_first { run.resume(vote_by_noon) }
+  run.now = hour(11)
+  expect run.give([signal("vote")], vote_by_noon).outcome
+    == :done(if is_resumed_first { "no vote" } else { "vote" })
+}
