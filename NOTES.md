@@ -4,7 +4,20 @@
 - The spec names three types: steps, results and signals. So a run, and a child, is started by a
   step and ends with a result, just as a worker's job does. Should workflows have an input type of
   their own?
-- The spec doesn't say who wins when something arrives exactly at a deadline. Here the arrival does.
+- The spec doesn't say who wins when something arrives exactly at a deadline. Here the arrival does,
+  unless an earlier call at that same time has already given the wait to the deadline.
+- Should `advance` skip the code of a settled run? Here it's still replayed, since the spec has every
+  departure reported. So once its path is dropped, a late signal, a repeated input or its parent's
+  second request for the outcome gets a `Mismatch`. Skipping it would let those through.
+- Should a cancel stop a task from starting before the workflow next waits? Here it doesn't, so a
+  step can be issued hours after a cancel that came in an `uncancelable` part. Stopping it would
+  change which events `start_step` records.
+- Should an input have a time of its own, apart from the call's? Here one `now` does both jobs. A
+  host that catches up with an old time sets the next deadline from it, so that may have passed
+  already. And one time that's wrongly far in the future holds up all of the run's later timers.
+- Should a workflow's own failure end its run, or at least keep the inputs? Here it does neither. If
+  a kept signal makes it fail, the result of the step before is refused, and each `resume` issues
+  that step again, until the code is mended or the run is canceled.
 
 ## Rules that must always hold
 1. A run that resumes from any stored history, even half of one write, keeps every decision that it
@@ -16,6 +29,7 @@
 5. A run that passed a point before it had a version marker keeps the old path.
 6. A race goes to whatever arrived first, and a timer never fires early.
 7. A canceled run learns how the steps that it was waiting for really ended, so it can undo them.
+8. Whatever a turn has the host store can be read back, and replays as it ran the first time.
 
 ## Other rules
 - An input arrives at the `now` of the call that gives it. A host that's catching up on a queue can
@@ -31,5 +45,8 @@
 - Asking for a change's `version` after retiring it begins a new change under that name. If there's
   no decision between the two calls, new runs get the retired marker too, so the call has to stay.
 - Two steps or results match if they're equal or have the same JSON, so a NaN matches itself.
+- A step or an outcome is first handed out as the workflow made it, and after that as it was stored.
+  So a step that's issued again lacks the fields that JSON skips.
 - A workflow's own failure goes to the host even in the middle of a replay, and doesn't end the run.
-- A wait that takes signals and is being decided looks through the unread ones. Replaying it doesn't.
+- A `receive`, `select` or `race` that's being decided looks through the unread signals, even if it
+  has no test. Replaying it doesn't. Deciding 20,000 in one call, past 20,000 signals, takes a second.

@@ -93,7 +93,7 @@ Call `advance(history, inputs, now, workflow)` whenever something happens to a r
 
 A finished run has an `outcome`, and hands back its `unread_signals`. If a call fails, with `Mismatch`, `DamagedHistory`, `NotStarted`, `BadInput`, `BadDecision` or the workflow's own failure, there's nothing to store or do, and the run hasn't received the inputs.
 
-Each call replays the whole history, at about 0.1 s for a million events, apart from loading them. A step takes four. So pass inputs in batches where you can, and split very long work among children. A wait is recorded with all of its tasks, so taking 10,000 tasks one at a time by `select` writes 250 MB, where `all` writes 5 MB.
+Each call replays the whole history, at about 0.1 s for a million events, apart from loading them. A step takes four. So pass inputs in batches where you can, and split very long work among children. A wait is recorded with all of its tasks, so taking 10,000 tasks one at a time by `select` writes 250 MB, where `all` writes 4 MB.
 
 ## Changing a workflow
 Code that departs from a history fails with a `Mismatch`, which has the position of the first difference, what's recorded there and what the code did. To try new code before you deploy it, call `resume` on stored histories and discard the turns.
@@ -107,6 +107,8 @@ The proofs are made with steps, results and signals that are texts, Ints and the
 
 **Proved of `advance` and `resume`,** for any stored events, inputs and time. proved.stet shows these at texts, for any sequence of calls on `flow`, whether or not the workflow catches their failures.
 - A turn only adds events after the stored ones. A task that the inputs end has ended in that history.
+- A run receives nothing but the inputs that it was given, with their values and at the time of the call.
+- No turn leaves a run waiting for a time that has come.
 - Its commands are exactly those that the history calls for: the new ones from `advance`, and all that are still needed from `resume`. That covers running and stopping steps, starting and canceling children, telling a parent the outcome, and `wake_at`. None is given twice in a turn.
 - So a step that has ended is never issued, and after a crash every other one is run, or stopped if it was canceled. Each has the key and the step that the history recorded.
 - `outcome` and `is_settled` agree with the history.
@@ -119,12 +121,13 @@ The proofs are made with steps, results and signals that are texts, Ints and the
 - `version` gives a run that's past that point its marker's version, or 0 if it has none, and adds nothing to its history. Any other run gets the newest. Asking again gives the same answer.
 - No two keys have the same `id()`, and none is an id that a host can give a run.
 
-**Checked on every call:** that the stored events are in order and fit together, that only a wait or a mismatch suspends a workflow, and that `settle` has waited for all of its tasks.
+**Checked on every call:** that the stored events are in order and fit together, that each new step, result and signal can be read back from its JSON, that only a wait or a mismatch suspends a workflow, and that `settle` has waited for all of its tasks.
 
 **Only tested:**
-- That a sound history loads, that valid inputs are accepted and signals and cancels are recorded, and that unchanged code never departs from its own history. The proofs say what a turn holds, and not that there is one.
+- That a sound history loads, that valid inputs are accepted and signals and cancels are recorded, that inputs keep their order, and that unchanged code never departs from its own history. The proofs say what a turn holds, and not that there is one.
 - Which decisions each call on `flow` asks for, and whether its wait listens for signals and a cancel. That includes what `race` and a cancel stop, `uncancelable` and `retire_version`.
-- What `step`, `all`, `race` and `receive` hand back, `unread_signals`, that a `Mismatch` reaches the host unchanged, the wording of reports, and the JSON of events.
+- What `step`, `all`, `race` and `receive` hand back, `unread_signals`, that the outcome which is recorded is the workflow's, that a `Mismatch` reaches the host unchanged, the wording of reports, and the JSON of events.
+- That a run resumes when JSON loses part of an input, such as a skipped field.
 - That parents and children work together, and that a replay's time stays in step with its history.
 
 Besides examples, generated workflows are resumed from every point of their histories, and each of their waits is judged by a plain search. They're also changed twice under a marker, and run with three generations of children on a host that crashes in the middle of writes. The demo's shop is run by several such hosts at once.
