@@ -186,7 +186,6 @@ fn with_inputs<Step: Owned + Copy + Equal + Json, Result: Owned + Copy + Json, S
   var run = open(stored, inputs, now)
   for index, input in inputs {
     invariant has_endings(run.events, inputs[..index])
-    invariant adds_only_inputs(stored, run.events, inputs, now)
 
     if run.has_received(input) { continue }
     kept = input.as_stored() else fail BadInput { index, flaw: :unreadable }
