@@ -107,7 +107,7 @@ The proofs are made with steps, results and signals that are texts, Ints and the
 
 **Proved of `advance` and `resume`,** for any stored events, inputs and time. proved.stet shows these at texts, for any sequence of calls on `flow`, whether or not the workflow catches their failures.
 - A turn only adds events after the stored ones. A task that the inputs end has ended in that history.
-- A run receives nothing but the inputs that it was given, with their values and at the time of the call.
+- A run receives nothing but the inputs that it was given, with their values and at the time of the call, or the run's own time if that's later.
 - No turn leaves a run waiting for a time that has come.
 - Its commands are exactly those that the history calls for: the new ones from `advance`, and all that are still needed from `resume`. That covers running and stopping steps, starting and canceling children, telling a parent the outcome, and `wake_at`. None is given twice in a turn.
 - So a step that has ended is never issued, and after a crash every other one is run, or stopped if it was canceled. Each has the key and the step that the history recorded.
@@ -126,7 +126,7 @@ The proofs are made with steps, results and signals that are texts, Ints and the
 **Only tested:**
 - That a sound history loads, that valid inputs are accepted and signals and cancels are recorded, that inputs keep their order, and that unchanged code never departs from its own history. The proofs say what a turn holds, and not that there is one.
 - Which decisions each call on `flow` asks for, and whether its wait listens for signals and a cancel. That includes what `race` and a cancel stop, `uncancelable` and `retire_version`.
-- What `step`, `all`, `race` and `receive` hand back, `unread_signals`, that the outcome which is recorded is the workflow's, that a `Mismatch` reaches the host unchanged, the wording of reports, and the JSON of events.
+- What `step`, `all`, `race` and `receive` hand back, `unread_signals`, that the outcome which is recorded is the workflow's, that a wake isn't dated later than the host's time (which would let a timer go off early), that a `Mismatch` reaches the host unchanged, the wording of reports, and the JSON of events.
 - That a run resumes when JSON loses part of an input, such as a skipped field.
 - That parents and children work together, and that a replay's time stays in step with its history.
 
