@@ -119,6 +119,7 @@ The proofs are made with steps, results and signals that are texts, Ints and the
 - When a wait is first decided, it goes to the earliest of its tasks, the unread signals that it accepts and a cancel that it listens for, if that came in time. Otherwise it goes to the deadline, once that has come. `sleep_until` never returns early.
 - What `settle` returns is how each task really ended, even in a canceled run.
 - `version` gives a run that's past that point its marker's version, or 0 if it has none, and adds nothing to its history. Any other run gets the newest. Asking again gives the same answer.
+- No new step, child's start or outcome gets past the check that it can be read back, wherever it is in a turn.
 - No two keys have the same `id()`, and none is an id that a host can give a run.
 
 **Checked on every call:** that the stored events are in order and fit together, that each new step, result and signal can be read back from its JSON, that only a wait or a mismatch suspends a workflow, and that `settle` has waited for all of its tasks.

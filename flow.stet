@@ -190,6 +190,15 @@ internal fn replay<Step: Owned + Copy + Equal + Json, Result: Owned + Copy + Equ
   // A run is never left with nothing to wait for.
   claim if succeeds { result.finished is not none or result.open_wait is not none }
 
+  // Each new decision can be read back, wherever it is in the turn.
+  claim if succeeds {
+    every position, event in result.events {
+      if position >= history.events.size and event.fact is :decided(decision) {
+        decision.reads_back()
+      }
+    }
+  }
+
   step = copy history.step
   first_new = history.events.size
   var flow = Flow { now: history.events[0].at, history, clock }
@@ -214,6 +223,12 @@ internal fn replay<Step: Owned + Copy + Equal + Json, Result: Owned + Copy + Equ
 fn check_readable<Step: Owned + Copy + Equal + Json, Result: Owned + Copy + Equal + Json, Signal>(
   events: [Event<Step, Result, Signal>],
 ) fails BadDecision<Step, Result> {
+  claim if succeeds {
+    every event in events {
+      if event.fact is :decided(decision) { decision.reads_back() }
+    }
+  }
+
   for event in events {
     if event.fact is :decided(decision) and not decision.reads_back() {
       fail BadDecision { decision }

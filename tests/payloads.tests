@@ -160,3 +160,55 @@ test "wherever a value goes, there's a turn exactly if its events can be read ba
     expect history_with(place, value, is_resumed) fails BadInput { flaw: :unreadable, .. }
   }
 }
+
+// Starts `count` tasks, of which just one has the value, and waits for them all.
+fn fan_out(edit flow: TreeFlow, count: Int, odd_one: Int, is_child: Bool, value: Tree) -> Tree {
+  tasks = List.filled_by(count, task => {
+    if task != odd_one { return flow.start_step(:null) }
+    if is_child { flow.start_child(value) } else { flow.start_step(value) }
+  })
+
+  :list(flow.all(tasks).map(_ => :null))
+}
+
+test "a step or a child that can't be read back is refused, wherever it is in a turn" {
+  count = each(1, 4, 30)
+  deep_task = each(0..count)
+  is_child = each(false, true)
+  is_resumed = each(false, true)
+  deep = wrapped(:null, 101)
+  start: durable.Input<Tree, Tree, Tree> = :start("run", :null)
+  _ = (if is_resumed {
+    durable.resume(
+      [TreeEvent { position: 0, at: hour(0), fact: :received(start) }],
+      hour(0),
+      (edit flow, _) => fan_out(edit flow, count, deep_task, is_child, deep),
+    )
+  } else {
+    durable.advance(
+      [],
+      [start],
+      hour(0),
+      (edit flow, _) => fan_out(edit flow, count, deep_task, is_child, deep),
+    )
+  }) catch BadDecision(refusal) {
+    expect refusal.decision
+      == if is_child { :start_child(deep_task, deep) } else { :start_step(deep_task, deep) }
+    return
+  }
+
+  expect false
+}
+
+test "an input that can't be read back is refused, wherever it is in a call" {
+  var inputs: List<durable.Input<Tree, Tree, Tree>> = [:start("run", :null)]
+  deep_index = each(1..=4)
+  for index in 1..=4 {
+    inputs.push(:signal("{index}", wrapped(:null, if index == deep_index { 101 } else { 0 })))
+  }
+
+  expect durable.advance([], inputs, hour(0), (edit flow, _) => flow.step(:null)) fails BadInput {
+    index: deep_index,
+    flaw: :unreadable,
+  }
+}
