@@ -212,3 +212,45 @@ test "an input that can't be read back is refused, wherever it is in a call" {
     flaw: :unreadable,
   }
 }
+
+fn sample() -> Parcel {
+  Parcel { label: "", hint: "tok", body: json.decode<RawJson>("[1, 2]") }
+}
+
+fn send_sample(edit flow: Flow, is_child: Bool) -> Parcel {
+  _ = if is_child { flow.child(sample()) } else { flow.step(sample()) }
+  sample()
+}
+
+fn through_storage(events: [Event]) -> List<Event> {
+  events.map(event => json.decode<Event>(json.encode(event)))
+}
+
+test "a step, a child's start and an outcome are handed out as stored, from the first time" {
+  is_child = each(false, true)
+  as_stored = Parcel { label: "", body: json.decode<RawJson>("[1,2]") }
+  expect sample().body.text() == "[1, 2]" and as_stored.body.text() == "[1,2]"
+
+  start: Input = :start("run", as_stored)
+  first = durable.advance([], [start], hour(0), (edit flow, _) => send_sample(edit flow, is_child))
+  expect first.commands == [
+    if is_child {
+      :deliver("run~0", [:start_child(key(0), as_stored)])
+    } else {
+      :run_step(key(0), as_stored)
+    },
+  ]
+
+  stored = through_storage(first.events)
+  again = durable.resume(stored, hour(0), (edit flow, _) => send_sample(edit flow, is_child))
+  expect again.commands == first.commands
+
+  last = durable.advance(
+    stored,
+    [:ended(key(0), :done(as_stored))],
+    hour(0),
+    (edit flow, _) => send_sample(edit flow, is_child),
+  )
+
+  expect last.outcome == :done(as_stored)
+}
