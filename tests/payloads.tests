@@ -254,3 +254,56 @@ test "a step, a child's start and an outcome are handed out as stored, from the 
 
   expect last.outcome == :done(as_stored)
 }
+
+// What storage makes of the parcel.
+fn Packing.stored(self) -> Parcel { Parcel { label: @label, body: json.decode<RawJson>("[]") } }
+
+data Job { packing: Packing, is_child: Bool }
+type Jobs = List<Job> where it.size <= 5
+
+// Finishes on a signal, which stops all of its tasks.
+fn send_all(edit flow: Flow, jobs: [Job], last: Packing) -> Parcel {
+  for job in jobs {
+    parcel = job.packing.parcel()
+    _ = if job.is_child { flow.start_child(parcel) } else { flow.start_step(parcel) }
+  }
+
+  _ = flow.receive(_ => true)
+  last.parcel()
+}
+
+fn expect_stored_forms(turn: durable.Turn<Parcel, Parcel, Parcel>, jobs: [Job], last: Packing) {
+  is_finished = turn.outcome is not none
+  expect turn.commands.size == jobs.size + if is_finished { 1 } else { 0 }
+  expect not is_finished or turn.outcome == :done(last.stored())
+  for command in turn.commands {
+    match command {
+      :run_step(key, step) | :cancel_step(key, step) | :deliver(_, [:start_child(key, step), ..]) =>
+        expect step == jobs[key.task].packing.stored()
+      else => expect command == :deliver("run", [:ended(key(0), :done(last.stored()))])
+    }
+  }
+}
+
+test "whatever JSON loses of a step or an outcome, every turn hands out the stored one" (
+  jobs: Jobs,
+  last: Packing,
+  is_kept_in_memory: Bool,
+) {
+  var history = List<Event>()
+  inputs: List<Input> = [:start_child(key(0), sample()), :signal("stop", sample())]
+  for input in inputs {
+    turn =
+      durable.advance(history, [input], hour(0), (edit flow, _) => send_all(edit flow, jobs, last))
+    expect_stored_forms(turn, jobs, last)
+    expect (turn.outcome is not none) == (input is :signal(_, _))
+    history.extend(if is_kept_in_memory { turn.events } else { through_storage(turn.events) })
+
+    again = durable.resume(history, hour(0), (edit flow, _) => send_all(edit flow, jobs, last))
+    expect_stored_forms(again, jobs, last)
+    expect again.outcome == turn.outcome
+  }
+
+  // A host that holds the events in memory has the same history as one that loads them.
+  expect through_storage(history) == history
+}
