@@ -30,6 +30,7 @@
 6. A race goes to whatever arrived first, and a timer never fires early.
 7. A canceled run learns how the steps that it was waiting for really ended, so it can undo them.
 8. Whatever a turn has the host store can be read back, and replays as it ran the first time.
+9. A step is the same each time that it's handed out under its key, and so is a run's outcome.
 
 ## Other rules
 - An input arrives at the `now` of the call that gives it. A host that's catching up on a queue can
@@ -45,8 +46,6 @@
 - Asking for a change's `version` after retiring it begins a new change under that name. If there's
   no decision between the two calls, new runs get the retired marker too, so the call has to stay.
 - Two steps or results match if they're equal or have the same JSON, so a NaN matches itself.
-- A step or an outcome is first handed out as the workflow made it, and after that as it was stored.
-  So a step that's issued again lacks the fields that JSON skips.
 - A workflow's own failure goes to the host even in the middle of a replay, and doesn't end the run.
 - A `receive`, `select` or `race` that's being decided looks through the unread signals, even if it
   has no test. Replaying it doesn't. Deciding 20,000 in one call, past 20,000 signals, takes a second.

@@ -73,7 +73,7 @@ demo/ is a fuller start: a shop's order fulfilment, with a child workflow, retri
 
 - **Suspending.** A call that has to wait fails with `Suspended`, which you let pass. Catching it can't harm the history, but a `loop` that retries on `catch _` would never end. A step that goes wrong should say so in its result.
 - **Determinism.** The compiler refuses a workflow that uses the clock, random numbers or any other port. Do those in a step.
-- **Values.** Steps, results and signals are `Json`. A workflow sees each input as it's read back from storage, even the first time, so without the fields that JSON skips. A value that can't be read back, such as a `json.Tree` of over 100 levels, is refused: as `BadInput` if the host gave it, and as `BadDecision` if the workflow made it.
+- **Values.** Steps, results and signals are `Json`. A workflow sees each input as it's read back from storage, even the first time, so without the fields that JSON skips or a RawJson's spaces. Steps, children's starts and outcomes are handed out in that form too, so a worker can't be sent a token in a skipped field. A value that can't be read back, such as a `json.Tree` of over 100 levels, is refused: as `BadInput` if the host gave it, and as `BadDecision` if the workflow made it.
 - **Composing.** Pass `edit flow` to your own functions. To run sequences of steps side by side, make them children.
 - **Canceling.** A workflow learns of the input `:cancel` when it waits. A task that it starts before then may still run, so call `sleep(0s)` first if that matters, as after an `uncancelable` part. A sleep, a `receive` or a `select` fails with `Canceled`. The other waits first cancel their tasks and see how they end, so `step` still returns a result that couldn't be stopped. From then on, starting a task or waiting for something new fails with `Canceled`, except inside `uncancelable`. A workflow that lets `Canceled` out ends as `:canceled`. A run that finishes cancels the tasks that it leaves behind.
 
@@ -128,7 +128,7 @@ The proofs are made with steps, results and signals that are texts, Ints and the
 - That a sound history loads, that valid inputs are accepted and signals and cancels are recorded, that inputs keep their order, and that unchanged code never departs from its own history. The proofs say what a turn holds, and not that there is one.
 - Which decisions each call on `flow` asks for, and whether its wait listens for signals and a cancel. That includes what `race` and a cancel stop, `uncancelable` and `retire_version`.
 - What `step`, `all`, `race` and `receive` hand back, `unread_signals`, that the outcome which is recorded is the workflow's, that a wake isn't dated later than the host's time (which would let a timer go off early), that a `Mismatch` reaches the host unchanged, the wording of reports, and the JSON of events.
-- That a run resumes when JSON loses part of an input, such as a skipped field.
+- That a run resumes when JSON loses part of an input, such as a skipped field, and that a step or an outcome which loses a part is handed out without it from the first time.
 - That parents and children work together, and that a replay's time stays in step with its history.
 
 Besides examples, generated workflows are resumed from every point of their histories, and each of their waits is judged by a plain search. They're also changed twice under a marker, and run with three generations of children on a host that crashes in the middle of writes. The demo's shop is run by several such hosts at once.

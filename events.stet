@@ -129,14 +129,28 @@ internal fn Decision.matches<Step: Equal + Json, Result: Equal + Json>(
   }
 }
 
+// The decision as storage will give it back, so that a step is the same before and after a crash.
+// One that doesn't read back is left as it is, for `replay` to refuse.
+internal fn Decision.as_stored<Step: Owned + Copy + Equal + Json, Result: Owned + Copy + Equal + Json>(
+  take self,
+) -> Decision<Step, Result> {
+  claim result.matches(self)
+
+  match take self {
+    :start_step(task, step) => :start_step(task, matching_copy(step) else step)
+    :start_child(task, step) => :start_child(task, matching_copy(step) else step)
+    :finish(:done(result)) => :finish(:done(matching_copy(result) else result))
+    other => other
+  }
+}
+
 // Whether storage will give back a decision that matches this one, as every later replay needs.
 internal fn Decision.reads_back<Step: Owned + Equal + Json, Result: Owned + Equal + Json>(
   self,
 ) -> Bool {
   match self {
-    :start_step(_, step) | :start_child(_, step) =>
-      stored_copy(step) is some(stored) and is_same(stored, step)
-    :finish(:done(result)) => stored_copy(result) is some(stored) and is_same(stored, result)
+    :start_step(_, step) | :start_child(_, step) => matching_copy(step) is not none
+    :finish(:done(result)) => matching_copy(result) is not none
     :finish(:canceled) | :cancel_task(_) | :wait(_) | :wake(_) | :version(_, _) => true
   }
 }
@@ -185,4 +199,10 @@ internal fn is_same<T: Equal + Json>(a: T, b: T) -> Bool {
 // values are written but can't be read, such as a Tree of over 100 levels.
 fn stored_copy<T: Owned + Json>(value: T) -> T? {
   json.try_decode<T>(json.encode_deep(value) catch _ { return none })
+}
+
+// The value's stored copy, if a replay would take the two for the same.
+fn matching_copy<T: Owned + Equal + Json>(value: T) -> T? {
+  stored = try stored_copy(value)
+  if is_same(stored, value) { stored } else { none }
 }

@@ -635,7 +635,8 @@ fn Flow.decide(edit self, take decision: Decision<Step, Result>) fails Suspended
   claim if (old self).is_caught_up() {
     succeeds
       and @cursor == @history.events.size == old @history.events.size + 1
-      and identical(@history.events[@cursor - 1].fact, :decided(decision))
+      and @history.events[@cursor - 1].fact is :decided(kept)
+      and kept.matches(decision)
   }
 
   if @is_suspended { fail Suspended {} }
@@ -667,10 +668,10 @@ fn Flow.record(edit self, take decision: Decision<Step, Result>) {
   proved require not @is_suspended and @cursor == @history.events.size
   claim identical(self, Flow { ..old self, history: @history, retired: @retired })
   claim adds_decisions(old @history.events, @history.events) and @history.events.size == @cursor + 1
-  claim identical(@history.events[@cursor].fact, :decided(decision))
+  claim @history.events[@cursor].fact is :decided(kept) and kept.matches(decision)
 
   @retired.clear()
-  @history.record(:decided(decision), @clock) catch flaw {
+  @history.record(:decided(decision.as_stored()), @clock) catch flaw {
     panic("a workflow's decision can't be recorded: {flaw.reason}")
   }
 }
