@@ -37,6 +37,18 @@ pub fn Run.resume<E>(
   turn
 }
 
+// Stores inputs for later. The only way to do that is to run the workflow.
+pub fn Run.keep<E>(
+  edit self,
+  inputs: [Input],
+  workflow: pure fn(
+    edit Flow,
+    Text,
+  ) -> Text fails durable.Suspended | durable.Canceled | E uses nothing,
+) -> ignorable Turn {
+  @give(inputs, workflow)
+}
+
 pub fn start() -> Input { :start("run", "cake") }
 pub fn key(task: Size) -> durable.Key { durable.Key { run: "run", task } }
 pub fn done(task: Size, result: Str) -> Input { :ended(key(task), :done(result)) }

@@ -1,0 +1,78 @@
+// Storing inputs without running the workflow.
+
+import ./helpers { Flow, Mismatch, Run, done, hour, key, signal, start }
+
+fn pay_and_ship(edit flow: Flow, _cake: Text) -> Text {
+  if flow.race([flow.start_step("pay")], flow.now + 1h) is :deadline { return "expired" }
+  if flow.race([flow.start_step("ship")], flow.now + 1h) is :deadline { "late" } else { "shipped" }
+}
+
+// The host was down from 10:00 to 13:00, and has just kept the result that was queued.
+fn after_outage(paid_at: Moment) -> Run {
+  var run = Run { now: hour(10) }
+  run.give([start()], pay_and_ship)
+  run.now = paid_at
+  kept = run.keep([done(0, "paid")], pay_and_ship)
+  expect kept.events.size == 1 and kept.commands.is_empty()
+  run.now = hour(13)
+  run
+}
+
+test "after an outage, a result that came in time wins, and the next step has its whole hour" {
+  var run = after_outage(each(hour(10) + 1m, hour(11)))
+  turn = if each(false, true) { run.give([], pay_and_ship) } else { run.resume(pay_and_ship) }
+  expect turn.commands == [:run_step(key(1), "ship"), :wake_at(hour(14))]
+}
+
+test "after an outage, a result that came late still loses" {
+  var run = after_outage(hour(11) + 1m)
+  turn = run.resume(pay_and_ship)
+  expect turn.outcome == :done("expired") and turn.is_settled and turn.commands.is_empty()
+  expect turn.events.last()?.at == hour(13)
+}
+
+data BadSignal {}
+
+fn charge(edit flow: Flow, _cake: Text) -> Text {
+  _ = flow.step("charge")
+  flow.receive(_ => true)
+}
+
+fn fussy_charge(edit flow: Flow, cake: Text) -> Text {
+  if charge(edit flow, cake) == "bad" { fail BadSignal {} }
+  "charged"
+}
+
+test "a result is kept although the workflow fails, and its step isn't issued again" {
+  var run = Run {}
+  run.give([start(), signal("bad")], fussy_charge)
+  expect run.give([done(0, "receipt")], fussy_charge) fails BadSignal {}
+  expect run.keep([done(0, "receipt")], fussy_charge).events.size == 1
+  expect run.resume(fussy_charge) fails BadSignal {}
+  turn = run.resume(charge)
+  expect turn.outcome == :done("bad") and turn.commands.is_empty()
+}
+
+fn old_path(edit flow: Flow, _cake: Text) -> Text {
+  _ = flow.step("old")
+  "done"
+}
+
+fn new_path(edit flow: Flow, _cake: Text) -> Text {
+  _ = flow.step("new")
+  "done"
+}
+
+test "a settled run whose path was dropped hands back a late signal, and ignores repeats" {
+  var run = Run {}
+  run.give([start()], old_path)
+  expect run.give([done(0, "")], old_path).is_settled
+
+  late = run.keep([:signal("p", "paid")], new_path)
+  expect late.events.size == 1 and late.commands.is_empty()
+  expect late.outcome == :done("done") and late.is_settled
+  expect late.unread_signals == [("p", "paid")]
+  expect run.keep([:signal("p", "paid"), done(0, "")], new_path)
+    == helpers.Turn { ..late, events: [] }
+  expect run.give([], new_path) fails Mismatch { position: 1, .. }
+}
