@@ -105,6 +105,7 @@ pub type Action =
   | pass(Hours)
   | clock_goes_back
   | turn
+  | keep
   | crash(kept: Pick)  // Only this many of the turn's events are stored.
 
 pub type Actions = List<Action> where it.size <= 30
@@ -177,6 +178,23 @@ pub fn take_turn(edit run: Run, inputs: [Input], workflow: Workflow) {
   expect_fair_waits(run.history, run.now)
 }
 
+// Keeps inputs, and checks that nothing but them is recorded, and that nothing is issued.
+fn keep_inputs(edit run: Run, inputs: [Input], workflow: Workflow) {
+  arrival = max(run.now, run.history[run.history.size - 1].at)
+  turn = run.keep(inputs, workflow)
+  expect turn.commands.is_empty()
+  for event in turn.events {
+    expect event.at == arrival and event.fact is :received(input) and inputs.has(input)
+  }
+
+  for input in inputs {
+    if input is :ended(ended, _) { expect has_ended(run.history, ended.task) }
+  }
+
+  expect (turn.outcome is not none) == run.history.any(event => event.fact is :decided(:finish(_)))
+  expect turn.is_settled == (turn.outcome is not none and open_tasks(run.history).is_empty())
+}
+
 pub fn play(lines: [Line], actions: [Action]) -> Run {
   var run = Run {}
   play_on(edit run, actions, (edit flow, _) => interpret(edit flow, lines))
@@ -200,6 +218,7 @@ pub fn play_on(edit run: Run, actions: [Action], workflow: Workflow) {
       :pass(hours) => run.now += hours * 1h
       :clock_goes_back => run.now -= 1h
       :turn => take_turn(edit run, replace(edit inputs, []), workflow)
+      :keep => keep_inputs(edit run, replace(edit inputs, []), workflow)
       :crash(kept) => {
         size = run.history.size
         take_turn(edit run, inputs, workflow)

@@ -1,8 +1,10 @@
 // What holds of every generated workflow, on every schedule.
 
-import durable
-import ./generated { Actions, Line, Lines, Pick, interpret, open_tasks, play, take_turn }
-import ./helpers { done }
+import durable { BadInput }
+import ./generated {
+  Actions, Color, Hours, Line, Lines, Pick, interpret, open_tasks, play, take_turn,
+}
+import ./helpers { Input, done, start, stopped }
 
 test "from every point of a history, resuming makes the decisions that came next" (
   lines: Lines,
@@ -86,4 +88,53 @@ test "a history with a wrong event may be refused, but never causes a panic" (
     Moment.epoch(),
     (edit flow, _) => interpret(edit flow, lines),
   ) succeeds
+}
+
+// An input that may be new, a repeat, or one that the run refuses.
+type Offer = start | other_start | result(Pick) | stop(Pick) | signal(Pick, Color) | cancel
+type Offers = List<Offer> where it.size <= 4
+
+fn Offer.input(self) -> Input {
+  match self {
+    :start => start()
+    :other_start => :start("run", "pie")
+    :result(task) => done(task, "late")
+    :stop(task) => stopped(task)
+    :signal(id, color) => :signal("{id}", color.name)
+    :cancel => :cancel
+  }
+}
+
+test "keeping inputs and then advancing with none is the same as advancing with them" (
+  lines: Lines,
+  actions: Actions,
+  lost: Pick,
+  hours: Hours,
+  offers: Offers,
+) {
+  var direct = play(lines, actions)
+  direct.history.truncate(max(direct.history.size - lost, 1))
+  direct.now += (hours - 1) * 1h
+  var split = copy direct
+  inputs = offers.map(offer => offer.input())
+  whole = direct.give(
+    inputs,
+    (edit flow, _) => interpret(edit flow, lines),
+  ) catch BadInput(refusal) {
+    _ = split.keep(inputs, (edit flow, _) => interpret(edit flow, lines)) catch BadInput(same) {
+      expect same == refusal
+      return
+    }
+
+    panic("inputs were kept that `advance` refuses")
+  }
+
+  kept = split.keep(inputs, (edit flow, _) => interpret(edit flow, lines))
+  expect kept.events == whole.events.filter(event => event.fact is :received(_))
+  rest = split.give([], (edit flow, _) => interpret(edit flow, lines))
+  expect whole == helpers.Turn {
+    ..rest,
+    events: kept.events + rest.events,
+    commands: kept.commands + rest.commands,
+  }
 }
