@@ -6,23 +6,15 @@
   their own?
 - The spec doesn't say who wins when something arrives exactly at a deadline. Here the arrival does,
   unless an earlier call at that same time has already given the wait to the deadline.
-- Should `advance` skip the code of a settled run? Here it's still replayed, since the spec has every
-  departure reported. So once its path is dropped, a late signal, a repeated input or its parent's
-  second request for the outcome gets a `Mismatch`. Skipping it would let those through.
 - Should a cancel stop a task from starting before the workflow next waits? Here it doesn't, so a
   step can be issued hours after a cancel that came in an `uncancelable` part. Stopping it would
   change which events `start_step` records.
-- Should an input have a time of its own, apart from the call's? Here one `now` does both jobs. A
-  host that catches up with an old time sets the next deadline from it, so that may have passed
-  already. And one time that's wrongly far in the future holds up all of the run's later timers.
-- Should a workflow's own failure end its run, or at least keep the inputs? Here it does neither. If
-  a kept signal makes it fail, the result of the step before is refused, and each `resume` issues
-  that step again, until the code is mended or the run is canceled.
 
 ## Rules that must always hold
 1. A run that resumes from any stored history, even half of one write, keeps every decision that it
    made, including who won each race.
-2. A step whose result is recorded is never issued again.
+2. A step whose result is recorded, by `advance` or `keep`, is never issued again, whatever the code
+   does.
 3. A crash loses no work: a step with no recorded result is issued again, under the same key, and no
    other step has that key.
 4. Code that departs from the history is told of the first mismatch, and stores and issues nothing.
@@ -31,16 +23,17 @@
 7. A canceled run learns how the steps that it was waiting for really ended, so it can undo them.
 8. Whatever a turn has the host store can be read back, and replays as it ran the first time.
 9. A step is the same each time that it's handed out under its key, and so is a run's outcome.
+10. Where `advance` would succeed, keeping its inputs and then advancing with none, at the same time,
+    stores the same events and gives the same commands.
 
 ## Other rules
-- An input arrives at the `now` of the call that gives it. A host that's catching up on a queue can
-  pass each input's own time, so that an outage doesn't cost it a race.
+- An input arrives at the `now` of the call that gives it.
 - If the host's clock goes back, a run's time stands still until the clock has caught up.
 - After a sleep, `flow.now` is when the run really woke, which may be after the deadline.
 - A step that ran twice keeps its first result, and so does a signal's id its first signal.
 - A result for a task that was reported as canceled is refused, since nobody would undo it.
 - A host can't put `~` in a run's id. A child's id is its key, such as `order-7~2`.
-- Inputs that come after a run has finished are still recorded, and a finished run is still replayed.
+- Inputs that come after a run has finished are still recorded.
 - Every wait is recorded with its tasks and its deadline, so changing either is a mismatch. A test
   for signals is only a mismatch if it refuses a signal that the run took.
 - Asking for a change's `version` after retiring it begins a new change under that name. If there's

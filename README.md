@@ -82,7 +82,7 @@ Call `advance(history, inputs, now, workflow)` whenever something happens to a r
 
 1. **Append `turn.events`,** but only if nobody else has appended since you loaded the history. A primary key of the run and `event.position` does that. If somebody has, drop the turn and call again. Events, inputs and commands are all `Json`.
 2. **Then carry out `turn.commands`.**
-3. **After a crash,** or a write whose fate you don't know, call `resume` for each run that wasn't `is_settled`, and treat its turn the same way. `advance` returns just the new commands, and `resume` returns all that are still needed. If inputs were queued during an outage, give those first, each with its own time as `now`, or a deadline that has since passed will beat them.
+3. **After a crash,** or a write whose fate you don't know, call `resume` for each run that wasn't `is_settled`, and treat its turn the same way. `advance` returns just the new commands, and `resume` returns all that are still needed. If inputs were queued during an outage, `keep` those first, as below.
 
 | Command | What to do |
 |-|-|
@@ -93,14 +93,26 @@ Call `advance(history, inputs, now, workflow)` whenever something happens to a r
 
 A finished run has an `outcome`, and hands back its `unread_signals`. If a call fails, with `Mismatch`, `DamagedHistory`, `NotStarted`, `BadInput`, `BadDecision` or the workflow's own failure, there's nothing to store or do, and the run hasn't received the inputs.
 
-Each call replays the whole history, at about 0.1 s for a million events, apart from loading them. A step takes four. So pass inputs in batches where you can, and split very long work among children. A wait is recorded with all of its tasks, so taking 10,000 tasks one at a time by `select` writes 250 MB, where `all` writes 4 MB.
+### Keeping inputs without running the workflow
+`keep(history, inputs, now)` records inputs, ignores repeats and refuses bad ones just as `advance` does, and can start a run. It takes no workflow and decides nothing. Store its turn and carry it out like any other. Its only command is a finished child's outcome, for a parent that starts it again.
+
+**Unless the turn `is_settled`, follow it with `advance`, which needs no inputs, or `resume`.** Nothing else moves the run on. Races go by the times at which the inputs were kept, and `flow.now` after a wait is when the run really woke. Before any wait it's the start's time, so keep a start with the present time if its first deadline should count from now.
+
+| When | What to do |
+|-|-|
+| Inputs were queued during an outage | `keep` them, oldest first, each with its own time as `now`. Then `resume` with the present time. If you resume first, a deadline that has since passed beats them. If you give an old time to `advance`, the next deadline counts from then |
+| `advance` fails with the workflow's own failure, a `Mismatch` or a `BadDecision` | `keep` the inputs, so that a step which has run isn't issued again. The run hasn't ended, so `resume` it once the code is mended |
+| A run is settled | Give it any further inputs by `keep`, which works even if its code is gone. Look at `unread_signals` |
+
+### Long histories
+Each `advance` or `resume` replays the whole history, at about 0.1 s for a million events, apart from loading them. A step takes four. So pass inputs in batches where you can, and split very long work among children. A wait is recorded with all of its tasks, so taking 10,000 tasks one at a time by `select` writes 250 MB, where `all` writes 4 MB.
 
 ## Changing a workflow
 Code that departs from a history fails with a `Mismatch`, which has the position of the first difference, what's recorded there and what the code did. To try new code before you deploy it, call `resume` on stored histories and discard the turns.
 
 To add a step, put it under `if flow.version("fraud check") >= 1 { … }`. Runs that have already passed that point get 0, and the rest get 1 for good. For a further change there, pass `newest: 2`. Once the runs on the old path are settled, and so are their parents, drop that path and write `flow.retire_version("fraud check")`. Delete that too when the same goes for the runs that have the marker.
 
-A settled run is still replayed whenever it's given an input. So without its code, a late signal gets a `Mismatch`, and so does a parent that asks again for an outcome that a crash lost.
+`advance` and `resume` replay every run, settled or not. So once its path is dropped, use `keep` for a settled run. With `advance`, a late signal, a repeated input or an old timer gets a `Mismatch`, and so does a parent that asks again for an outcome that a crash lost.
 
 ## What's proved, and what's tested
 The proofs are made with steps, results and signals that are texts, Ints and the demo's types. They're about calls that end, so they don't rule out a panic.

@@ -122,10 +122,22 @@ pub fn advance<Step: Owned + Copy + Equal + Json, Result: Owned + Copy + Equal +
   }
 
   run = replay(with_inputs(stored, inputs, now), now, workflow)
+  Turn.of(run, stored.size, commands_since(run, stored.size, asks_for_outcome(inputs)))
+}
 
-  // A parent that starts its child again may have missed the outcome.
-  is_asked_again = inputs.any(input => input is :start_child(_, _))
-  Turn.of(run, stored.size, commands_since(run, stored.size, is_asked_again))
+// Gives a run its inputs as `advance` does, but doesn't run its workflow, so it decides nothing.
+// The only command is a finished child's outcome, for a parent that starts it again. Unless the run
+// is settled, follow this with `advance` or `resume`, since nothing else will move it on.
+pub fn keep<Step: Owned + Copy + Equal + Json, Result: Owned + Copy + Json, Signal: Owned + Copy + Json>(
+  stored: [Event<Step, Result, Signal>],
+  inputs: [Input<Step, Result, Signal>],
+  now: Moment,
+) -> Turn<Step, Result, Signal> fails DamagedHistory | NotStarted | BadInput {
+  run = with_inputs(stored, inputs, now)
+
+  // A run that's waiting isn't given its timer again. The next turn does that.
+  if run.finished is none { return Turn.of(run, stored.size, []) }
+  Turn.of(run, stored.size, commands_since(run, stored.size, asks_for_outcome(inputs)))
 }
 
 // Picks a run up after a crash, or whenever its commands may have been lost. It's like `advance`
@@ -168,6 +180,11 @@ fn Turn.of<Step: Owned + Copy, Result: Owned + Copy, Signal: Owned + Copy>(
     is_settled: run.finished is not none and run.tasks.all(task => task.ended is not none),
     unread_signals: if run.finished is none { [] } else { run.unread_signals() },
   }
+}
+
+// A parent that starts its child again may have missed the outcome.
+fn asks_for_outcome<Step, Result, Signal>(inputs: [Input<Step, Result, Signal>]) -> Bool {
+  inputs.any(input => input is :start_child(_, _))
 }
 
 // The history, with the inputs that are new to it.

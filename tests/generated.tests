@@ -179,9 +179,9 @@ pub fn take_turn(edit run: Run, inputs: [Input], workflow: Workflow) {
 }
 
 // Keeps inputs, and checks that nothing but them is recorded, and that nothing is issued.
-fn keep_inputs(edit run: Run, inputs: [Input], workflow: Workflow) {
+fn keep_inputs(edit run: Run, inputs: [Input]) {
   arrival = max(run.now, run.history[run.history.size - 1].at)
-  turn = run.keep(inputs, workflow)
+  turn = run.keep(inputs)
   expect turn.commands.is_empty()
   for event in turn.events {
     expect event.at == arrival and event.fact is :received(input) and inputs.has(input)
@@ -218,7 +218,7 @@ pub fn play_on(edit run: Run, actions: [Action], workflow: Workflow) {
       :pass(hours) => run.now += hours * 1h
       :clock_goes_back => run.now -= 1h
       :turn => take_turn(edit run, replace(edit inputs, []), workflow)
-      :keep => keep_inputs(edit run, replace(edit inputs, []), workflow)
+      :keep => keep_inputs(edit run, replace(edit inputs, []))
       :crash(kept) => {
         size = run.history.size
         take_turn(edit run, inputs, workflow)

@@ -37,16 +37,10 @@ pub fn Run.resume<E>(
   turn
 }
 
-// Stores inputs for later. The only way to do that is to run the workflow.
-pub fn Run.keep<E>(
-  edit self,
-  inputs: [Input],
-  workflow: pure fn(
-    edit Flow,
-    Text,
-  ) -> Text fails durable.Suspended | durable.Canceled | E uses nothing,
-) -> ignorable Turn {
-  @give(inputs, workflow)
+pub fn Run.keep(edit self, inputs: [Input]) -> ignorable Turn {
+  turn = durable.keep(@history, inputs, @now)
+  @history.append(json.decode<List<Event>>(json.encode(turn.events)))
+  turn
 }
 
 pub fn start() -> Input { :start("run", "cake") }

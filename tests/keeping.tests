@@ -1,6 +1,7 @@
 // Storing inputs without running the workflow.
 
-import ./helpers { Flow, Mismatch, Run, done, hour, key, signal, start }
+import durable { BadInput, DamagedHistory, NotStarted }
+import ./helpers { Flow, Input, Mismatch, Run, done, hour, key, signal, start }
 
 fn pay_and_ship(edit flow: Flow, _cake: Text) -> Text {
   if flow.race([flow.start_step("pay")], flow.now + 1h) is :deadline { return "expired" }
@@ -12,7 +13,7 @@ fn after_outage(paid_at: Moment) -> Run {
   var run = Run { now: hour(10) }
   run.give([start()], pay_and_ship)
   run.now = paid_at
-  kept = run.keep([done(0, "paid")], pay_and_ship)
+  kept = run.keep([done(0, "paid")])
   expect kept.events.size == 1 and kept.commands.is_empty()
   run.now = hour(13)
   run
@@ -47,7 +48,7 @@ test "a result is kept although the workflow fails, and its step isn't issued ag
   var run = Run {}
   run.give([start(), signal("bad")], fussy_charge)
   expect run.give([done(0, "receipt")], fussy_charge) fails BadSignal {}
-  expect run.keep([done(0, "receipt")], fussy_charge).events.size == 1
+  expect run.keep([done(0, "receipt")]).events.size == 1
   expect run.resume(fussy_charge) fails BadSignal {}
   turn = run.resume(charge)
   expect turn.outcome == :done("bad") and turn.commands.is_empty()
@@ -68,11 +69,55 @@ test "a settled run whose path was dropped hands back a late signal, and ignores
   run.give([start()], old_path)
   expect run.give([done(0, "")], old_path).is_settled
 
-  late = run.keep([:signal("p", "paid")], new_path)
+  late = run.keep([:signal("p", "paid")])
   expect late.events.size == 1 and late.commands.is_empty()
   expect late.outcome == :done("done") and late.is_settled
   expect late.unread_signals == [("p", "paid")]
-  expect run.keep([:signal("p", "paid"), done(0, "")], new_path)
-    == helpers.Turn { ..late, events: [] }
+  expect run.keep([:signal("p", "paid"), done(0, "")]) == helpers.Turn { ..late, events: [] }
   expect run.give([], new_path) fails Mismatch { position: 1, .. }
+}
+
+test "a child repeats its outcome to a parent that starts it again, once it has one" {
+  var child = Run {}
+  starting: Input = :start_child(key(0), "icing")
+  child.give([starting], old_path)
+  waiting = child.keep([starting])
+  expect waiting.events.is_empty() and waiting.commands.is_empty()
+
+  child.give([:ended(durable.Key { run: "run~0", task: 0 }, :done(""))], old_path)
+  finished = child.keep([starting])
+  expect finished.events.is_empty() and finished.commands == [:deliver("run", [done(0, "done")])]
+  expect child.keep([signal("late")]).commands.is_empty()
+}
+
+test "keeping can start a run, and refuses what advancing would" {
+  var run = Run {}
+  expect run.keep([signal("early")]) fails NotStarted {}
+  expect run.keep([]) fails NotStarted {}
+  turn = run.keep([start(), signal("early")])
+  expect turn.events.size == 2 and turn.commands.is_empty() and turn.outcome is none
+  expect not turn.is_settled and turn.unread_signals.is_empty()
+  expect run.give([], old_path).commands == [:run_step(key(0), "old")]
+  expect run.keep([signal("new"), done(5, "")]) fails BadInput { index: 1, flaw: :unknown_task }
+
+  _ = run.history.remove(1)
+  expect run.keep([]) fails DamagedHistory { position: 1, flaw: :out_of_order }
+}
+
+test "until its first wait, a run whose start was kept has the start's time" {
+  var run = Run { now: hour(10) }
+  run.keep([start()])
+  run.now = hour(10) + 30m
+  expect run.give([], pay_and_ship).commands == [:run_step(key(0), "pay"), :wake_at(hour(11))]
+}
+
+test "keeping the last task's ending settles a finished run" {
+  var run = Run { now: hour(10) }
+  run.give([start()], pay_and_ship)
+  run.now = hour(11)
+  expect run.give([], pay_and_ship).commands == [:cancel_step(key(0), "pay")]
+  unsettled = run.keep([signal("hello")])
+  expect unsettled.outcome == :done("expired") and not unsettled.is_settled
+  expect unsettled.commands.is_empty()
+  expect run.keep([done(0, "paid")]).is_settled
 }

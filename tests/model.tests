@@ -121,7 +121,7 @@ test "keeping inputs and then advancing with none is the same as advancing with 
     inputs,
     (edit flow, _) => interpret(edit flow, lines),
   ) catch BadInput(refusal) {
-    _ = split.keep(inputs, (edit flow, _) => interpret(edit flow, lines)) catch BadInput(same) {
+    _ = split.keep(inputs) catch BadInput(same) {
       expect same == refusal
       return
     }
@@ -129,7 +129,7 @@ test "keeping inputs and then advancing with none is the same as advancing with 
     panic("inputs were kept that `advance` refuses")
   }
 
-  kept = split.keep(inputs, (edit flow, _) => interpret(edit flow, lines))
+  kept = split.keep(inputs)
   expect kept.events == whole.events.filter(event => event.fact is :received(_))
   rest = split.give([], (edit flow, _) => interpret(edit flow, lines))
   expect whole == helpers.Turn {

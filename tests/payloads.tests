@@ -211,6 +211,8 @@ test "an input that can't be read back is refused, wherever it is in a call" {
     index: deep_index,
     flaw: :unreadable,
   }
+
+  expect durable.keep([], inputs, hour(0)) fails BadInput { index: deep_index, flaw: :unreadable }
 }
 
 fn sample() -> Parcel {
@@ -303,6 +305,10 @@ test "whatever JSON loses of a step or an outcome, every turn hands out the stor
     expect_stored_forms(again, jobs, last)
     expect again.outcome == turn.outcome
   }
+
+  // The parent asks again.
+  expect durable.keep(history, inputs, hour(0)).commands
+    == [:deliver("run", [:ended(key(0), :done(last.stored()))])]
 
   // A host that holds the events in memory has the same history as one that loads them.
   expect through_storage(history) == history
