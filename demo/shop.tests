@@ -1,5 +1,5 @@
 // Several hosts work on one order at the same time. They crash in the middle of writes, and their
-// commands are delayed, reordered and repeated.
+// commands are delayed, reordered and repeated. Some keep inputs, and leave advancing to another.
 
 import random
 import ./services { Services }
@@ -12,7 +12,12 @@ type Command = durable.Command<Step, Result, Signal>
 data Delivery { run: Text, inputs: List<Input> }
 
 // A turn that a host has worked out, and hasn't stored yet.
-data Attempt { delivery: Delivery, size: Size, turn: durable.Turn<Step, Result, Signal> }
+data Attempt {
+  delivery: Delivery,
+  size: Size,
+  turn: durable.Turn<Step, Result, Signal>,
+  only_keeps: Bool = false,
+}
 
 type World {
   rng: random.Rng,
@@ -32,8 +37,14 @@ fn World.history(self, run: Str) -> List<Event> { @storage.get(run) else [] }
 
 fn World.begin_turn(edit self, delivery: Delivery) {
   history = @history(delivery.run)
-  turn = durable.advance(history, delivery.inputs, @now, workflow)
-  @attempts.push(Attempt { delivery, size: history.size, turn })
+  only_keeps = not delivery.inputs.is_empty() and @rng.below(3) == 0
+  turn = if only_keeps {
+    durable.keep(history, delivery.inputs, @now)
+  } else {
+    durable.advance(history, delivery.inputs, @now, workflow)
+  }
+
+  @attempts.push(Attempt { delivery, size: history.size, turn, only_keeps })
 }
 
 fn World.commit(edit self, attempt: Attempt) {
@@ -41,7 +52,12 @@ fn World.commit(edit self, attempt: Attempt) {
   if @history(run).size != attempt.size { return }  // Another host got there first.
   @storage.get_or_insert(run, []).extend(attempt.turn.events)
   @deliveries.retain(delivery => delivery != attempt.delivery)
-  if attempt.turn.is_settled { @settled.add(run) }
+  if attempt.turn.is_settled {
+    @settled.add(run)
+  } else if attempt.only_keeps {
+    @deliveries.push(Delivery { run, inputs: [] })
+  }
+
   for command in attempt.turn.commands {
     if command is :run_step(key, step) {
       expect @steps.get_or_insert(key, step) == step

@@ -78,4 +78,9 @@ fn main() {
   signals: List<Input> = List.filled_by(count + 10, n => :signal("{n}", n - 10))
   added = timed("signals", [], [start] + signals, add_signals)
   _ = timed("signals", added, [], add_signals)
+
+  began = Clock.monotonic()
+  kept = durable.keep(started, List.filled_by(count, ended), Moment.epoch()).events
+  Console.print("keeping: {kept.size} new events in {(Clock.monotonic() - began).ms()} ms")
+  _ = timed("after keeping", started + kept, [], all_at_once)
 }

@@ -1,5 +1,5 @@
 // Runs a generated workflow with its children, theirs and theirs, on a host that reorders and
-// repeats commands, and crashes in the middle of writes.
+// repeats commands, sometimes keeps inputs before it advances, and crashes in the middle of writes.
 
 import durable { Key, Outcome }
 import random
@@ -29,13 +29,28 @@ type World {
 
 fn World.history(self, run: Str) -> List<Event> { @storage.get(run) else [] }
 
-fn World.give(edit self, run: Str, inputs: [Input], is_crashing: Bool = false) {
-  turn = durable.advance(
+fn World.advance(self, run: Str, inputs: [Input]) -> Turn {
+  durable.advance(
     @history(run),
     inputs,
     @now,
     (edit flow, step) => relative(edit flow, step, @generations),
   )
+}
+
+// Keeps the inputs, and returns the turn that follows. Together they have to match `whole`.
+fn World.keep_and_advance(edit self, run: Str, inputs: [Input], whole: Turn) -> Turn {
+  kept = durable.keep(@history(run), inputs, @now)
+  @commit(run, kept)
+  rest = @advance(run, [])
+  expect kept.events + rest.events == whole.events
+  expect kept.commands + rest.commands == whole.commands
+  rest
+}
+
+fn World.give(edit self, run: Str, inputs: [Input], is_crashing: Bool = false) {
+  whole = @advance(run, inputs)
+  turn = if @rng.below(2) == 0 { whole } else { @keep_and_advance(run, inputs, whole) }
   if not is_crashing { return @commit(run, turn) }
 
   kept = turn.events.first_items(@rng.below(turn.events.size + 1))
