@@ -125,6 +125,12 @@ The proofs are made with steps, results and signals that are texts, Ints and the
 - So a step that has ended is never issued, and after a crash every other one is run, or stopped if it was canceled. Each has the key and the step that the history recorded.
 - `outcome` and `is_settled` agree with the history.
 
+**Proved of `keep`,** for any stored events, inputs and time.
+- It refuses and records just what `advance` does before it runs the workflow. Each new event is one of the inputs, dated as above, so nothing is decided.
+- A task that the inputs end has ended in the history, so no later turn issues it.
+- Its only command is a finished child's outcome, given once, and exactly when the inputs start that child again.
+- `outcome` and `is_settled` agree with the history.
+
 **Proved of the replay:**
 - Nothing new is decided until the replay has passed every recorded decision. When the code starts or cancels a task, waits or finishes, that has to match the next recorded decision. The first that doesn't is the `Mismatch`, and then there's no turn, whatever the workflow does next.
 - A wait whose end is recorded ends in the same way, at the same `flow.now`, and `select` returns that winner.
@@ -141,6 +147,7 @@ The proofs are made with steps, results and signals that are texts, Ints and the
 - Which decisions each call on `flow` asks for, and whether its wait listens for signals and a cancel. That includes what `race` and a cancel stop, `uncancelable` and `retire_version`.
 - What `step`, `all`, `race` and `receive` hand back, `unread_signals`, that the outcome which is recorded is the workflow's, that a wake isn't dated later than the host's time (which would let a timer go off early), that a `Mismatch` reaches the host unchanged, the wording of reports, and the JSON of events.
 - That a run resumes when JSON loses part of an input, such as a skipped field, and that a step or an outcome which loses a part is handed out without it from the first time.
+- That keeping inputs and then advancing gives the same events and commands as advancing with them.
 - That parents and children work together, and that a replay's time stays in step with its history.
 
 Besides examples, generated workflows are resumed from every point of their histories, and each of their waits is judged by a plain search. They're also changed twice under a marker, and run with three generations of children on a host that crashes in the middle of writes. The demo's shop is run by several such hosts at once.

@@ -8,7 +8,7 @@ import json { Json }
 import ./commands { commands_since }
 import ./duties {
   adds_only_inputs, are_all_needed, has_endings, has_no_repeat, have_all_ended, is_outcome,
-  leave_nothing_out,
+  leave_nothing_out, only_repeat_outcome,
 }
 import ./events
 import ./flow { replay }
@@ -71,8 +71,16 @@ pub data Turn<Step, Result, Signal> {
   unread_signals: List<(Text, Signal)>,
 }
 
-// The turn has the history's events from `stored` on, and exactly the commands that those from
-// `since` on call for. It says truly whether the run has finished, and whether it's settled.
+// The turn has the history's events from `stored` on. It says truly whether the run has finished,
+// and whether it's settled.
+internal spec fn Turn.describes(self, history: [Event<Step, Result, Signal>], stored: Int) -> Bool {
+  0 <= stored <= history.size
+    and identical(@events[..], history[stored..])
+    and is_outcome(@outcome, history)
+    and @is_settled == (@outcome is not none and have_all_ended(history))
+}
+
+// It also has exactly the commands that the events from `since` on call for.
 internal spec fn Turn.reports(
   self,
   history: [Event<Step, Result, Signal>],
@@ -80,13 +88,10 @@ internal spec fn Turn.reports(
   since: Int,
   is_asked_again: Bool,
 ) -> Bool {
-  0 <= stored <= history.size
-    and identical(@events[..], history[stored..])
+  @describes(history, stored)
     and are_all_needed(@commands, history, since, is_asked_again)
     and leave_nothing_out(@commands, history, since, is_asked_again)
     and has_no_repeat(@commands)
-    and is_outcome(@outcome, history)
-    and @is_settled == (@outcome is not none and have_all_ended(history))
 }
 
 // Gives a run its inputs, and runs its workflow until that needs something that hasn't happened. A
@@ -133,6 +138,21 @@ pub fn keep<Step: Owned + Copy + Equal + Json, Result: Owned + Copy + Json, Sign
   inputs: [Input<Step, Result, Signal>],
   now: Moment,
 ) -> Turn<Step, Result, Signal> fails DamagedHistory | NotStarted | BadInput {
+  // It refuses and records just what `advance` does before its replay.
+  claim if with_inputs(stored, inputs, now) fails { fails }
+  claim if with_inputs(stored, inputs, now) returns after {
+    succeeds and result.describes(after.events, stored.size)
+  }
+
+  claim if with_inputs(stored, inputs, now) returns after {
+    succeeds
+      and only_repeat_outcome(
+        result.commands,
+        after.events,
+        inputs.any(input => input is :start_child(_, _)),
+      )
+  }
+
   run = with_inputs(stored, inputs, now)
 
   // A run that's waiting isn't given its timer again. The next turn does that.

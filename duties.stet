@@ -57,6 +57,23 @@ internal spec fn has_no_repeat<Step, Result, Signal>(
   }
 }
 
+// The only command is a finished child's outcome, which is given once if its parent has asked
+// again.
+internal spec fn only_repeat_outcome<Step, Result, Signal>(
+  given: [Command<Step, Result, Signal>],
+  events: [Event<Step, Result, Signal>],
+  is_asked_again: Bool,
+) -> Bool {
+  (every command in given { topic(command) is :parent })
+    and has_no_repeat(given)
+    and are_all_needed(given, events, events.size, is_asked_again)
+    and every finish in events {
+      if needs_report(events, finish, events.size, is_asked_again) {
+        any command in given { is_report(command, events, finish) }
+      }
+    }
+}
+
 internal spec type Topic = task(Int) | parent | timer
 
 internal spec fn topic<Step, Result, Signal>(command: Command<Step, Result, Signal>) -> Topic {

@@ -6,7 +6,7 @@
 // script makes the same calls and ends in the same way. A new method of Flow needs a case in Call.
 
 import ./durable { Canceled, Task }
-import ./duties { arrival_time, has_endings }
+import ./duties { arrival_time, has_endings, only_repeat_outcome }
 import ./flow { quotes }
 
 type Flow = durable.Flow<Text, Text, Text>
@@ -80,6 +80,30 @@ pub fn resume_script(stored: [Event], now: Moment, script: Script) -> Turn {
   claim if fails Mismatch(report) and report.position < stored.size { quotes(report, stored) }
 
   durable.resume(stored, now, (edit flow, _) => perform(edit flow, script))
+}
+
+pub fn keep_texts(stored: [Event], inputs: [Input], now: Moment) -> Turn {
+  claim if succeeds { result.describes(stored + result.events, stored.size) }
+  claim if succeeds { is_harmless(result, stored) }
+  claim if succeeds {
+    only_repeat_outcome(
+      result.commands,
+      stored + result.events,
+      inputs.any(input => input is :start_child(_, _)),
+    )
+  }
+
+  // A task that the inputs end has ended in the history, so no later turn issues it.
+  claim if succeeds { has_endings(stored + result.events, inputs) }
+
+  // Nothing is decided. Each event is one of the inputs, at the time that it was given.
+  claim if succeeds {
+    every event in result.events {
+      event.fact is :received(input) and inputs.has(input) and event.at == arrival_time(stored, now)
+    }
+  }
+
+  durable.keep(stored, inputs, now)
 }
 
 // The turn's events go after the stored ones, and it neither runs nor stops a step that has ended.
