@@ -75,6 +75,7 @@ demo/ is a fuller start: a shop's order fulfilment, with a child workflow, retri
 - **Determinism.** The compiler refuses a workflow that uses the clock, random numbers or any other port. Do those in a step.
 - **Values.** Steps, results and signals are `Json`. A workflow sees each input as it's read back from storage, even the first time, so without the fields that JSON skips or a RawJson's spaces. Steps, children's starts and outcomes are handed out in that form too, so a worker can't be sent a token in a skipped field. A value that can't be read back, such as a `json.Tree` of over 100 levels, is refused: as `BadInput` if the host gave it, and as `BadDecision` if the workflow made it.
 - **Composing.** Pass `edit flow` to your own functions. To run sequences of steps side by side, make them children.
+- **A Task belongs to the run that started it.** Don't carry one out, as in a failure, and use it in another run. There it means that run's task with the same number, and waiting for it or canceling it panics if there's none.
 - **Canceling.** A workflow learns of the input `:cancel` when it waits. A task that it starts before then may still run, so call `sleep(0s)` first if that matters, as after an `uncancelable` part. A sleep, a `receive` or a `select` fails with `Canceled`. The other waits first cancel their tasks and see how they end, so `step` still returns a result that couldn't be stopped. From then on, starting a task or waiting for something new fails with `Canceled`, except inside `uncancelable`. A workflow that lets `Canceled` out ends as `:canceled`. A run that finishes cancels the tasks that it leaves behind.
 
 ## Writing a host

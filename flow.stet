@@ -49,7 +49,7 @@ BadDecision<Step: Json, Result: Json> is Shown {
   }
 }
 
-// A step or a child that a workflow has started.
+// A step or a child that a workflow has started. It's only for use in the run that started it.
 pub type Task { number: Size }
 Task is Equal
 

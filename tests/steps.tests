@@ -1,5 +1,7 @@
 import durable { BadInput, NotStarted }
 import json
+import sim
+import tasks
 import ./helpers { Flow, Mismatch, Run, done, key, start }
 
 fn bake(edit flow: Flow, cake: Text) -> Text { flow.step("bake {flow.step("mix {cake}")}") }
@@ -136,4 +138,35 @@ test "resuming writes the rest of a write that was cut short" {
   var torn = Run { history: copy run.history[..each(first_new + 1..=run.history.size)] }
   expect torn.resume(bake).commands == [:run_step(key(1), "bake batter")]
   expect torn.history == run.history
+}
+
+data Stray { task: durable.Task }
+
+fn leak(edit flow: Flow, _cake: Text) -> Text { fail Stray { task: flow.start_step("mix") } }
+
+fn stray_task() -> durable.Task {
+  var run = Run {}
+  _ = run.give([start()], leak) catch Stray(stray) { return stray.task }
+  never
+}
+
+fn wait_for_stray(edit flow: Flow, stray: durable.Task, has_own: Bool) -> Text {
+  if has_own { _ = flow.start_step("ice") }
+  flow.wait(stray)
+}
+
+fn outcome_with_stray(has_own: Bool) -> durable.Outcome<Text>? {
+  stray = stray_task()
+  var run = Run {}
+  run.give([start()], (edit flow, _) => wait_for_stray(edit flow, stray, has_own))
+  run.give([done(0, "iced")], (edit flow, _) => wait_for_stray(edit flow, stray, has_own)).outcome
+}
+
+test "a Task from another run means this run's task of that number, and panics if there's none" {
+  expect outcome_with_stray(has_own: true) == :done("iced")
+  sim.allow_panics(1)
+  expect tasks.isolated(() => outcome_with_stray(has_own: false)) fails tasks.StopReport {
+    reason: :panic,
+    ..,
+  }
 }
