@@ -1,14 +1,7 @@
 # Notes
 
 ## Open questions
-- The spec names three types: steps, results and signals. So a run, and a child, is started by a
-  step and ends with a result, just as a worker's job does. Should workflows have an input type of
-  their own?
-- The spec doesn't say who wins when something arrives exactly at a deadline. Here the arrival does,
-  unless an earlier call at that same time has already given the wait to the deadline.
-- Should a cancel stop a task from starting before the workflow next waits? Here it doesn't, so a
-  step can be issued hours after a cancel that came in an `uncancelable` part. Stopping it would
-  change which events `start_step` records.
+None.
 
 ## Rules that must always hold
 1. A run that resumes from any stored history, even half of one write, keeps every decision that it
@@ -28,6 +21,8 @@
 
 ## Other rules
 - An input arrives at the `now` of the call that gives it.
+- Something that arrives exactly at a deadline wins, unless an earlier call at that same time has
+  already given the wait to the deadline.
 - If the host's clock goes back, a run's time stands still until the clock has caught up.
 - After a sleep, `flow.now` is when the run really woke, which may be after the deadline.
 - A step that ran twice keeps its first result, and so does a signal's id its first signal.

@@ -94,6 +94,8 @@ Call `advance(history, inputs, now, workflow)` whenever something happens to a r
 
 A finished run has an `outcome`, and hands back its `unread_signals`. If a call fails, with `Mismatch`, `DamagedHistory`, `NotStarted`, `BadInput`, `BadDecision` or the workflow's own failure, there's nothing to store or do, and the run hasn't received the inputs.
 
+**Never pass a `now` that's in the future,** such as an unchecked time from a sender. A run's time can't go back, so once an event is stored with a wrong time, every deadline before it goes off early, and later timers are held up until that time really comes.
+
 ### Keeping inputs without running the workflow
 `keep(history, inputs, now)` records inputs, ignores repeats and refuses bad ones just as `advance` does, and can start a run. It takes no workflow and decides nothing. Store its turn and carry it out like any other. Its only command is a finished child's outcome, for a parent that starts it again.
 

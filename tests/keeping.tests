@@ -121,3 +121,18 @@ test "keeping the last task's ending settles a finished run" {
   expect unsettled.commands.is_empty()
   expect run.keep([done(0, "paid")]).is_settled
 }
+
+test "a time that's wrongly far in the future ends the open wait, and holds up later timers" {
+  var run = Run { now: hour(10) }
+  run.give([start()], nap_twice)
+  run.now = hour(9000)
+  if each(false, true) { run.keep([signal("hello")]) } else { run.give([], nap_twice) }
+  run.now = hour(10)
+  expect run.resume(nap_twice).commands == [:wake_at(hour(9001))]
+}
+
+fn nap_twice(edit flow: Flow, cake: Text) -> Text {
+  flow.sleep(1h)
+  flow.sleep(1h)
+  cake
+}
