@@ -104,7 +104,7 @@ A finished run has an `outcome`, and hands back its `unread_signals`. If a call 
 | When | What to do |
 |-|-|
 | Inputs were queued during an outage | `keep` them, oldest first, each with its own time as `now`. Then `resume` with the present time. If you resume first, a deadline that has since passed beats them. If you give an old time to `advance`, the next deadline counts from then |
-| `advance` fails with the workflow's own failure, a `Mismatch` or a `BadDecision` | `keep` the inputs, so that a step which has run isn't issued again. The run hasn't ended, so `resume` it once the code is mended |
+| `advance` fails with the workflow's own failure, a `Mismatch` or a `BadDecision` | `keep` the inputs, so that a step which has run isn't issued again. A kept input can't be taken back, so if it caused the failure, later turns fail too. The run hasn't ended, so `resume` it once the code is mended |
 | A run is settled | Give it any further inputs by `keep`, which works even if its code is gone. Look at `unread_signals` |
 
 ### Long histories
