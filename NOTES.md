@@ -8,16 +8,22 @@ None.
    made, including who won each race.
 2. A step whose result is recorded, by `advance` or `keep`, is never issued again, whatever the code
    does.
-3. A crash loses no work: a step with no recorded result is issued again, under the same key, and no
+3. A crash loses no work: a step with no recorded ending is issued again, under the same key, and no
    other step has that key.
 4. Code that departs from the history is told of the first mismatch, and stores and issues nothing.
+   A terminated run is never replayed, so no code departs from it.
 5. A run that passed a point before it had a version marker keeps the old path.
-6. A race goes to whatever arrived first, and a timer never fires early.
-7. A canceled run learns how the steps that it was waiting for really ended, so it can undo them.
+6. A race goes to whatever arrived first, and a timer never fires early. In a canceled run it goes
+   to the first task that gave a result, or else the first that failed.
+7. A canceled run learns how the steps that it was waiting for really ended, so it can undo them,
+   unless it's terminated first.
 8. Whatever a turn has the host store can be read back, and replays as it ran the first time.
 9. A step is the same each time that it's handed out under its key, and so is a run's outcome.
 10. Where `advance` would succeed, keeping its inputs and then advancing with none, at the same time,
     stores the same events and gives the same commands.
+11. Any unfinished run can be terminated, whatever its code does. Once that's stored it starts
+    nothing more, its outcome never changes, and no crash keeps its parent from hearing.
+12. A task that failed is never shown to its workflow as canceled or done, and is never issued again.
 
 ## Other rules
 - An input arrives at the `now` of the call that gives it.
@@ -25,8 +31,10 @@ None.
   already given the wait to the deadline.
 - If the host's clock goes back, a run's time stands still until the clock has caught up.
 - After a sleep, `flow.now` is when the run really woke, which may be after the deadline.
-- A step that ran twice keeps its first result, and so does a signal's id its first signal.
-- A result for a task that was reported as canceled is refused, since nobody would undo it.
+- A step that ran twice keeps its first ending, whether that's a result or a failure, and so does a
+  signal's id its first signal.
+- A result or a failure for a task that was reported as canceled is refused, since nobody would undo
+  it.
 - A host can't put `~` in a run's id. A child's id is its key, such as `order-7~2`.
 - Inputs that come after a run has finished are still recorded.
 - Every wait is recorded with its tasks and its deadline, so changing either is a mismatch. A test
@@ -34,6 +42,8 @@ None.
 - Asking for a change's `version` after retiring it begins a new change under that name. If there's
   no decision between the two calls, new runs get the retired marker too, so the call has to stay.
 - Two steps or results match if they're equal or have the same JSON, so a NaN matches itself.
-- A workflow's own failure goes to the host even in the middle of a replay, and doesn't end the run.
+- A workflow's bug goes to the host even in the middle of a replay, and doesn't end the run. Giving
+  up there is a mismatch.
+- A parent can't tell a child that was terminated from one that gave up, except by the reason.
 - A `receive`, `select` or `race` that's being decided looks through the unread signals, even if it
   has no test. Replaying it doesn't. Deciding 20,000 in one call, past 20,000 signals, takes a second.
