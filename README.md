@@ -60,8 +60,8 @@ demo/ is a fuller start: a shop's order fulfilment, with a child workflow, retri
 |-|-|
 | `step(step)`, `child(step)` | Has a worker, or another run, carry out the step, and returns its result |
 | `start_step(step)`, `start_child(step)` | Returns a Task without waiting |
-| `wait(task)`, `all(tasks)` | Waits for results |
-| `settle(tasks)` | Waits for each task to be `:done(result)` or `:canceled` |
+| `wait(task)`, `all(tasks)` | Waits for results. `all` waits for every task, even if one has failed |
+| `settle(tasks)` | Waits for each task to be `:done(result)`, `:canceled` or `:failed(reason)` |
 | `sleep(duration)`, `sleep_until(moment)` | Waits for a timer |
 | `receive(accepts)`, `receive_until(deadline, accepts)` | Takes the oldest signal that passes the test. Signals are kept until they're taken |
 | `select(tasks, deadline, accepts)` | Returns whichever came first: `:task(task, outcome)`, `:signal(signal)` or `:deadline`. The last two arguments are optional |
@@ -71,7 +71,9 @@ demo/ is a fuller start: a shop's order fulfilment, with a child workflow, retri
 | `version(change, newest, oldest)`, `retire_version(change, number)` | See "Changing a workflow" |
 | `now`, `is_canceled`, `id()`, `key(task)` | What a replay can safely know |
 
-- **Suspending.** A call that has to wait fails with `Suspended`, which you let pass. Catching it can't harm the history, but a `loop` that retries on `catch _` would never end. A step that goes wrong should say so in its result.
+- **Suspending.** A call that has to wait fails with `Suspended`, which you let pass. Catching it can't harm the history, but a `loop` that retries on `catch _` would never end.
+- **Failing.** `step`, `child`, `wait` and `all` fail with `Failed { reason, task }` if a task ended as `:failed(reason)`. `all` gives the first failure in its list, even if another task was canceled. To give up on purpose, write `fail durable.Failed { reason: "declined" }`. A workflow that lets `Failed` out ends as `:failed(reason)`, which is a finish like any other. Any other failure is a bug, which goes to the host and doesn't end the run.
+- **Undoing.** Unlike a canceled task, one that failed may have had an effect. **Code that only catches `Canceled` won't undo its work after a failure,** even in a run that was canceled, so catch `Failed` too.
 - **Determinism.** The compiler refuses a workflow that uses the clock, random numbers or any other port. Do those in a step.
 - **Values.** Steps, results and signals are `Json`. A workflow sees each input as it's read back from storage, even the first time, so without the fields that JSON skips or a RawJson's spaces. Steps, children's starts and outcomes are handed out in that form too, so a worker can't be sent a token in a skipped field. A value that can't be read back, such as a `json.Tree` of over 100 levels, is refused: as `BadInput` if the host gave it, and as `BadDecision` if the workflow made it.
 - **Composing.** Pass `edit flow` to your own functions. To run sequences of steps side by side, make them children.
@@ -87,12 +89,12 @@ Call `advance(history, inputs, now, workflow)` whenever something happens to a r
 
 | Command | What to do |
 |-|-|
-| `:run_step(key, step)` | Run it, and give the run `:ended(key, :done(result))`. It may have run just before a crash, so use `key.id()` to spot a duplicate |
-| `:cancel_step(key, step)` | Answer `:ended(key, :canceled)` if the step has had no effect and never will. Otherwise treat it as `:run_step` |
+| `:run_step(key, step)` | Run it, and give the run `:ended(key, :done(result))`, or `:ended(key, :failed(reason))` if the worker gives up. It may have run just before a crash, so use `key.id()` to spot a duplicate |
+| `:cancel_step(key, step)` | Answer `:ended(key, :canceled)` if the step has had no effect and never will. Otherwise treat it as `:run_step`, or report that it failed |
 | `:deliver(run, inputs)` | Give those inputs to that run, whose history may be empty. This starts and cancels children, and tells their parents |
 | `:wake_at(moment)` | Call `advance` then, with no inputs. If you keep just one timer for a run, keep the soonest |
 
-A finished run has an `outcome`, and hands back its `unread_signals`. If a call fails, with `Mismatch`, `DamagedHistory`, `NotStarted`, `BadInput`, `BadDecision` or the workflow's own failure, there's nothing to store or do, and the run hasn't received the inputs.
+A finished run has an `outcome`, and hands back its `unread_signals`. If a call fails, with `Mismatch`, `DamagedHistory`, `NotStarted`, `BadInput`, `BadDecision` or a bug in the workflow, there's nothing to store or do, and the run hasn't received the inputs. If a function of yours passes a workflow on, give that parameter `fails Suspended | Canceled | Failed | E`, or a `Failed` is taken for a bug.
 
 **Never pass a `now` that's in the future,** such as an unchecked time from a sender. A run's time can't go back, so once an event is stored with a wrong time, every deadline before it goes off early, and later timers are held up until that time really comes.
 
@@ -104,7 +106,7 @@ A finished run has an `outcome`, and hands back its `unread_signals`. If a call 
 | When | What to do |
 |-|-|
 | Inputs were queued during an outage | `keep` them, oldest first, each with its own time as `now`. Then `resume` with the present time. If you resume first, a deadline that has since passed beats them. If you give an old time to `advance`, the next deadline counts from then |
-| `advance` fails with the workflow's own failure, a `Mismatch` or a `BadDecision` | `keep` the inputs, so that a step which has run isn't issued again. A kept input can't be taken back, so if it caused the failure, later turns fail too. The run hasn't ended, so `resume` it once the code is mended |
+| `advance` fails with a bug in the workflow, a `Mismatch` or a `BadDecision` | `keep` the inputs, so that a step which has run isn't issued again. A kept input can't be taken back, so if it caused the failure, later turns fail too. The run hasn't ended, so `resume` it once the code is mended |
 | A run is settled | Give it any further inputs by `keep`, which works even if its code is gone. Look at `unread_signals` |
 
 ### Long histories

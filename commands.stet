@@ -14,7 +14,8 @@ pub type Command<Step, Result, Signal> =
   | run_step(key: Key, step: Step)
 
   // Stop the step if you can, and answer as for `run_step`. The outcome is `:canceled` only if the
-  // step has had no effect and never will. If you can't tell, or can't stop it, run it.
+  // step has had no effect and never will. If you can't tell, or can't stop it, run it or report
+  // that it failed.
   | cancel_step(key: Key, step: Step)
 
   // Give these inputs to the run that has this id. This is how a child is started or canceled, and

@@ -20,6 +20,7 @@ pub type Task = flow.Task
 pub type Winner<Result, Signal> = flow.Winner<Result, Signal>
 pub type Suspended = flow.Suspended
 pub type Canceled = flow.Canceled
+pub type Failed = flow.Failed
 
 // What a host passes in, and carries out.
 pub type Input<Step, Result, Signal> = events.Input<Step, Result, Signal>
@@ -104,7 +105,7 @@ pub fn advance<Step: Owned + Copy + Equal + Json, Result: Owned + Copy + Equal +
   workflow: pure fn(
     edit Flow<Step, Result, Signal>,
     Step,
-  ) -> Result fails Suspended | Canceled | E uses nothing,
+  ) -> Result fails Suspended | Canceled | Failed | E uses nothing,
 ) -> Turn<Step, Result, Signal>
     fails Mismatch<Step, Result> | BadDecision<Step, Result> | DamagedHistory | NotStarted | BadInput | E {
   // There's only a turn if the replay found no mismatch, and it reports just what that left.
@@ -168,7 +169,7 @@ pub fn resume<Step: Owned + Copy + Equal + Json, Result: Owned + Copy + Equal + 
   workflow: pure fn(
     edit Flow<Step, Result, Signal>,
     Step,
-  ) -> Result fails Suspended | Canceled | E uses nothing,
+  ) -> Result fails Suspended | Canceled | Failed | E uses nothing,
 ) -> Turn<Step, Result, Signal>
     fails Mismatch<Step, Result> | BadDecision<Step, Result> | DamagedHistory | NotStarted | E {
   // As for `advance`, but with the commands that the whole history calls for.

@@ -30,8 +30,8 @@ pub proof fn ids_tell_tasks_apart(a: Key, b: Key) {
   claim id_of(a).has('~')
 }
 
-// How a task or a run ended.
-pub type Outcome<Result> = done(Result) | canceled
+// How a task or a run ended. Unlike one that was canceled, one that failed may have had an effect.
+pub type Outcome<Result> = done(Result) | canceled | failed(reason: Text)
 pub Outcome<Result: Json> is Json
 
 // Something that the host tells a run. Giving a run the same input again is harmless.
@@ -57,7 +57,7 @@ internal fn Input.as_stored<Step: Owned + Copy + Json, Result: Owned + Copy + Js
     :start_child(key, step) => :start_child(key, try stored_copy(step))
     :ended(key, :done(value)) => :ended(key, :done(try stored_copy(value)))
     :signal(id, signal) => :signal(id, try stored_copy(signal))
-    :ended(_, :canceled) | :cancel => self
+    :ended(_, :canceled | :failed(_)) | :cancel => self
   }
 }
 
@@ -71,6 +71,7 @@ internal spec fn is_stored_form<Step: Json, Result: Json, Signal: Json>(
     (:start_child(a, value), :start_child(b, original)) => a == b and is_kept(value, original)
     (:ended(a, :done(value)), :ended(b, :done(original))) => a == b and is_kept(value, original)
     (:ended(a, :canceled), :ended(b, :canceled)) => a == b
+    (:ended(a, :failed(reason)), :ended(b, :failed(original))) => a == b and reason == original
     (:signal(a, value), :signal(b, original)) => a == b and is_kept(value, original)
     (:cancel, :cancel) => true
     else => false
@@ -151,7 +152,7 @@ internal fn Decision.reads_back<Step: Owned + Equal + Json, Result: Owned + Equa
   match self {
     :start_step(_, step) | :start_child(_, step) => matching_copy(step) is not none
     :finish(:done(result)) => matching_copy(result) is not none
-    :finish(:canceled) | :cancel_task(_) | :wait(_) | :wake(_) | :version(_, _) => true
+    :finish(:canceled | :failed(_)) | :cancel_task(_) | :wait(_) | :wake(_) | :version(_, _) => true
   }
 }
 
@@ -173,6 +174,7 @@ internal fn Decision.describe<Step: Json, Result: Json>(self) -> Text {
     :version(change, number) => "follows version {number} of {json.quote(change)}"
     :finish(:done(result)) => "finishes with {json.encode(result)}"
     :finish(:canceled) => "finishes as canceled"
+    :finish(:failed(reason)) => "gives up with {json.quote(reason)}"
   }
 }
 

@@ -13,6 +13,10 @@ pub type Suspended {}
 // ends as canceled.
 pub data Canceled {}
 
+// A task failed whose result was needed. To give up on purpose, fail with one that has no task. If
+// this leaves the workflow, the run ends as failed with the reason.
+pub data Failed { reason: Text, task: Task? = none }
+
 // What the code did, where the history has something else.
 pub type Departure<Step, Result> =
   | decided(Decision<Step, Result>)
@@ -185,7 +189,7 @@ internal fn replay<Step: Owned + Copy + Equal + Json, Result: Owned + Copy + Equ
   workflow: pure fn(
     edit Flow<Step, Result, Signal>,
     Step,
-  ) -> Result fails Suspended | Canceled | E uses nothing,
+  ) -> Result fails Suspended | Canceled | Failed | E uses nothing,
 ) -> History<Step, Result, Signal> fails Mismatch<Step, Result> | BadDecision<Step, Result> | E {
   // A run is never left with nothing to wait for.
   claim if succeeds { result.finished is not none or result.open_wait is not none }
@@ -209,6 +213,7 @@ internal fn replay<Step: Owned + Copy + Equal + Json, Result: Owned + Copy + Equ
     match problem {
       Suspended(_) => if not flow.is_suspended { never }  // A workflow can't make one of its own.
       Canceled(_) => flow.finish(:canceled)
+      Failed(failure) => flow.finish(:failed(failure.reason))
 
       // A workflow that turns Suspended into a failure of its own is still just suspended.
       else => if not flow.is_suspended { fail problem }
@@ -258,7 +263,7 @@ pub fn Flow.id(self) -> Str { @history.id }
 pub fn Flow.key(self, task: Task) -> Key { @history.key(task.number) }
 
 // Runs a step, and returns its result.
-pub fn Flow.step(edit self, take step: Step) -> Result fails Suspended | Canceled {
+pub fn Flow.step(edit self, take step: Step) -> Result fails Suspended | Canceled | Failed {
   @wait(@start_step(step))
 }
 
@@ -268,7 +273,7 @@ pub fn Flow.start_step(edit self, take step: Step) -> Task fails Suspended | Can
 }
 
 // Has a workflow carry out the step, in a run with its own history, and returns its result.
-pub fn Flow.child(edit self, take step: Step) -> Result fails Suspended | Canceled {
+pub fn Flow.child(edit self, take step: Step) -> Result fails Suspended | Canceled | Failed {
   @wait(@start_child(step))
 }
 
@@ -286,12 +291,20 @@ fn Flow.start_task(edit self, take decision: Decision<Step, Result>) -> Task
 }
 
 // Waits for a task's result.
-pub fn Flow.wait(edit self, task: Task) -> Result fails Suspended | Canceled { @all([task])[0] }
+pub fn Flow.wait(edit self, task: Task) -> Result fails Suspended | Canceled | Failed {
+  @all([task])[0]
+}
 
-// Waits for all of the tasks, and returns their results in the same order. If any was canceled
-// this fails, and `settle` says what became of the others.
-pub fn Flow.all(edit self, tasks: [Task]) -> List<Result> fails Suspended | Canceled {
-  @settle(tasks).map(outcome => {
+// Waits for all of the tasks, and returns their results in the same order. If any has no result,
+// this fails with the list's first failure, or else with Canceled, and `settle` says what became of
+// the others.
+pub fn Flow.all(edit self, tasks: [Task]) -> List<Result> fails Suspended | Canceled | Failed {
+  outcomes = @settle(tasks)
+  for index, task in tasks {
+    if outcomes[index] is :failed(reason) { fail Failed { reason, task } }
+  }
+
+  outcomes.map(outcome => {
     :done(result) = outcome else fail Canceled {}
     result
   })

@@ -15,7 +15,7 @@ pub table Flaw    | reason: Str {
   reserved_id     | "a run's id can't contain ~"
   already_started | "the run has already been started in another way"
   unknown_task    | "it names a task that this run hasn't started"
-  was_canceled    | "it has a result for a task that was said to be canceled"
+  was_canceled    | "it has a result or a failure for a task that was said to be canceled"
   repeated        | "it repeats an earlier event"
   impossible      | "no workflow could have decided that there"
   unreadable      | "it has a value that can't be read back from its JSON"
@@ -290,7 +290,7 @@ fn History.can_wake(self, waker: Waker, at: Moment) -> Bool {
   }
 }
 
-// Whether an input is a second delivery. A step that ran twice may give two results, and the first
+// Whether an input is a second delivery. A step that ran twice may end in two ways, and the first
 // one stands.
 internal fn History.has_received<Step: Owned + Copy + Equal + Json, Result: Owned + Copy, Signal: Owned + Copy>(
   self,
@@ -307,10 +307,10 @@ internal fn History.has_received<Step: Owned + Copy + Equal + Json, Result: Owne
   }
 }
 
-// The workflow believes that a canceled task had no effect, so ignoring a result for one would hide
-// work that nobody is going to undo.
+// The workflow believes that a canceled task had no effect, so ignoring a result or a failure for
+// one would hide work that nobody is going to undo.
 fn History.contradicts_cancel(self, task: Size, outcome: Outcome<Result>) -> Bool {
-  outcome is :done(_) and @task_outcome(task) is some(:canceled)
+  outcome is not :canceled and @task_outcome(task) is some(:canceled)
 }
 
 fn History.has_task(self, key: Key) -> Bool { key.run == @id and key.task < @tasks.size }

@@ -5,7 +5,7 @@
 // So these laws are about a script instead. Whatever a real workflow does in one replay, some
 // script makes the same calls and ends in the same way. A new method of Flow needs a case in Call.
 
-import ./durable { Canceled, Task }
+import ./durable { Canceled, Failed, Task }
 import ./duties { arrival_time, has_endings, only_repeat_outcome }
 import ./flow { quotes }
 
@@ -35,7 +35,7 @@ pub type Call =
   | retire_version(change: Text, number: Size)
 
 pub data Line { call: Call, is_uncancelable: Bool, catches_failure: Bool }
-pub type Ending = result(Text) | canceled | own_failure
+pub type Ending = result(Text) | canceled | failed(Text) | own_failure
 pub data Script { lines: List<Line>, ending: Ending }
 pub data OwnFailure {}
 
@@ -135,6 +135,7 @@ fn perform(edit flow: Flow, script: Script) -> Text {
   match script.ending {
     :result(text) => text
     :canceled => fail Canceled {}
+    :failed(reason) => fail Failed { reason }
     :own_failure => fail OwnFailure {}
   }
 }

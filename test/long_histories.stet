@@ -55,7 +55,7 @@ fn timed<E>(
   workflow: pure fn(
     edit Flow,
     Int,
-  ) -> Int fails durable.Suspended | durable.Canceled | E uses nothing,
+  ) -> Int fails durable.Suspended | durable.Canceled | durable.Failed | E uses nothing,
 ) -> List<Event> {
   began = Clock.monotonic()
   turn = durable.advance(history, inputs, Moment.epoch(), workflow)

@@ -1,10 +1,11 @@
 // Runs generated workflows on generated schedules, and judges each turn by plain searches of the
 // history that share no code with the package. Other files have the tests that use these.
 
-import durable { Canceled, Suspended, Task }
+import durable { Canceled, Failed, Suspended, Task }
 import ./helpers { Event, Flow, Input, Run, done, key, start, stopped }
 
-pub type Workflow = pure fn(edit Flow, Text) -> Text fails Suspended | Canceled uses nothing
+pub type Workflow =
+  pure fn(edit Flow, Text) -> Text fails Suspended | Canceled | Failed uses nothing
 
 pub type Color = red | blue
 pub type Hours = Int where 0 <= it <= 3

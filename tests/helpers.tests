@@ -18,7 +18,7 @@ pub fn Run.give<E>(
   workflow: pure fn(
     edit Flow,
     Text,
-  ) -> Text fails durable.Suspended | durable.Canceled | E uses nothing,
+  ) -> Text fails durable.Suspended | durable.Canceled | durable.Failed | E uses nothing,
 ) -> ignorable Turn {
   turn = durable.advance(@history, inputs, @now, workflow)
   @history.append(json.decode<List<Event>>(json.encode(turn.events)))
@@ -30,7 +30,7 @@ pub fn Run.resume<E>(
   workflow: pure fn(
     edit Flow,
     Text,
-  ) -> Text fails durable.Suspended | durable.Canceled | E uses nothing,
+  ) -> Text fails durable.Suspended | durable.Canceled | durable.Failed | E uses nothing,
 ) -> ignorable Turn {
   turn = durable.resume(@history, @now, workflow)
   @history.append(json.decode<List<Event>>(json.encode(turn.events)))
@@ -52,3 +52,4 @@ pub fn hour(count: Int) -> Moment { Moment.epoch() + count * 1h }
 pub fn signal(text: Str) -> Input { :signal(text, text) }
 
 pub fn stopped(task: Size) -> Input { :ended(key(task), :canceled) }
+pub fn failed(task: Size, reason: Str) -> Input { :ended(key(task), :failed(reason)) }

@@ -2,7 +2,7 @@
 
 import durable { BadInput, DamagedHistory, NotStarted }
 import json
-import ./helpers { Event, Flow, Mismatch, Run, done, hour, signal, start, stopped }
+import ./helpers { Event, Flow, Mismatch, Run, done, failed, hour, signal, start, stopped }
 
 fn everything(edit flow: Flow, cake: Text) -> Text {
   _ = flow.version("icing")
@@ -48,6 +48,25 @@ test "a history is written as it always was, and still replays" {
   expect turn.events.is_empty() and turn.outcome == :canceled
 }
 
+// The same goes for these.
+const stored_failure = [
+  `{"position":0,"at":"1970-01-01T00:00:00.000Z","fact":{"received":{"start":["run","cake"]}}}`,
+  `{"position":1,"at":"1970-01-01T00:00:00.000Z","fact":{"decided":{"start_step":[0,"mix"]}}}`,
+  `{"position":2,"at":"1970-01-01T00:00:00.000Z","fact":{"decided":{"wait":{"tasks":[0]}}}}`,
+  `{"position":3,"at":"1970-01-01T00:00:00.000Z","fact":{"received":{"ended":[{"run":"run","task":0},{"failed":"no eggs"}]}}}`,
+  `{"position":4,"at":"1970-01-01T00:00:00.000Z","fact":{"decided":{"wake":{"task":0}}}}`,
+  `{"position":5,"at":"1970-01-01T00:00:00.000Z","fact":{"decided":{"finish":{"failed":"no eggs"}}}}`,
+]
+
+fn mix(edit flow: Flow, _cake: Text) -> Text { flow.step("mix") }
+
+test "a failure is written as it always was" {
+  var run = Run {}
+  run.give([start()], mix)
+  run.give([failed(0, "no eggs")], mix)
+  expect run.history.map(event => json.encode(event)) == stored_failure.map(row => Text(row))
+}
+
 test "a refusal says what's wrong, and where" {
   expect "{NotStarted {}}" == "the run hasn't been started"
   expect "{BadInput { index: 2, flaw: :unknown_task }}"
@@ -77,6 +96,8 @@ test "a mismatch describes both decisions" {
     == `at event 3 the run starts task 0 as the child "ice", but the code finishes with "cake"`
   expect report(:cancel_task(1), :finish(:canceled))
     == "at event 3 the run cancels task 1, but the code finishes as canceled"
+  expect report(:finish(:failed("declined")), :finish(:failed("refused")))
+    == `at event 3 the run gives up with "declined", but the code gives up with "refused"`
   expect report(:wait(durable.Wait { tasks: [0, 1] }), :wait(durable.Wait { deadline: hour(1) }))
     == "at event 3 the run waits for tasks [0, 1], but the code waits until 1970-01-01T01:00:00.000Z"
 }
