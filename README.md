@@ -65,7 +65,7 @@ demo/ is a fuller start: a shop's order fulfilment, with a child workflow, retri
 | `sleep(duration)`, `sleep_until(moment)` | Waits for a timer |
 | `receive(accepts)`, `receive_until(deadline, accepts)` | Takes the oldest signal that passes the test. Signals are kept until they're taken |
 | `select(tasks, deadline, accepts)` | Returns whichever came first: `:task(task, outcome)`, `:signal(signal)` or `:deadline`. The last two arguments are optional |
-| `race(tasks, deadline, accepts)` | The same, and cancels the tasks that lose |
+| `race(tasks, deadline, accepts)` | The same, and cancels the tasks that lose. A task that fails can win. In a canceled run, the winner is the first task that gave a result anyway, or else the first that failed |
 | `cancel(task)` | Asks for a task to be stopped. It may be too late, and `settle` tells |
 | `uncancelable((edit flow2) => …)` | Runs a part that canceling the run doesn't stop, such as a refund |
 | `version(change, newest, oldest)`, `retire_version(change, number)` | See "Changing a workflow" |

@@ -407,7 +407,8 @@ fn Flow.winner(self, waker: Waker) -> Winner<Result, Signal> {
 }
 
 // Is like `select`, but cancels the tasks that lose. If the run is canceled, this cancels and
-// settles all of them, and then the first that gave a result anyway is still the winner.
+// settles all of them, and then the winner is the first that gave a result anyway, or else the
+// first that failed.
 pub fn Flow.race(
   edit self,
   tasks: [Task],
@@ -416,13 +417,18 @@ pub fn Flow.race(
 ) -> Winner<Result, Signal> fails Suspended | Canceled {
   winner = @select(tasks, deadline, accepts) catch Canceled(canceled) {
     outcomes = @settle(tasks)
-    var done = List<Size>()
+    var done = List<Size>(), failed = List<Size>()
     for index, task in tasks {
-      if outcomes[index] is :done(_) { done.push(task.number) }
+      match outcomes[index] {
+        :done(_) => done.push(task.number)
+        :failed(_) => failed.push(task.number)
+        :canceled => {}
+      }
     }
 
-    if done.is_empty() { fail canceled }
-    return @winner(@next_waker(Wait { tasks: done }, hears_cancel: false))
+    contenders = if done.is_empty() { failed } else { done }
+    if contenders.is_empty() { fail canceled }
+    return @winner(@next_waker(Wait { tasks: contenders }, hears_cancel: false))
   }
 
   for task in tasks {

@@ -1,7 +1,7 @@
 // Tasks that fail, and workflows that give up.
 
 import durable { BadInput, Canceled, Failed, Key }
-import ./helpers { Flow, Input, Mismatch, Run, done, failed, key, start, stopped }
+import ./helpers { Flow, Input, Mismatch, Run, done, failed, hour, key, start, stopped }
 
 fn charge(edit flow: Flow, _cake: Text) -> Text { flow.step("charge") }
 
@@ -92,6 +92,37 @@ test "a failure in an uncancelable part ends the run too" {
   run.give([start(), :cancel], sell)
   run.give([stopped(0)], sell)
   expect run.give([failed(1, "bank down")], sell).outcome == :failed("bank down")
+}
+
+fn race_two(edit flow: Flow, _cake: Text) -> Text {
+  :task(task, outcome) = flow.race([flow.start_step("a"), flow.start_step("b")]) else never
+  "{flow.key(task).id()} {outcome}"
+}
+
+// The outcome of the race, when its two endings are kept a minute apart.
+fn race_outcome(is_canceled: Bool, first: Input, second: Input) -> durable.Outcome<Text>? {
+  var run = Run { now: hour(10) }
+  run.give([start()], race_two)
+  if is_canceled {
+    expect run.give([:cancel], race_two).commands
+      == [:cancel_step(key(0), "a"), :cancel_step(key(1), "b")]
+  }
+
+  for ending in [first, second] {
+    run.now += 1m
+    run.keep([ending])
+  }
+
+  run.resume(race_two).outcome
+}
+
+test race_outcome {
+  false, failed(1, "x"), done(0, "r")  => :done(`run~1 failed("x")`)
+  true, failed(1, "x"), done(0, "r")   => :done(`run~0 done("r")`)
+  true, failed(1, "x"), stopped(0)     => :done(`run~1 failed("x")`)
+  true, stopped(0), failed(1, "x")     => :done(`run~1 failed("x")`)
+  true, failed(1, "x"), failed(0, "y") => :done(`run~1 failed("x")`)
+  true, stopped(1), stopped(0)         => :canceled
 }
 
 fn wait_for_child(edit flow: Flow, _cake: Text) -> Text { flow.child("pay") }
