@@ -85,7 +85,14 @@ fn World.carry_out(edit self, run: Str, command: Command, is_crashing: Bool = fa
   match command {
     :run_step(key, _) | :cancel_step(key, _) => {
       is_stopped = command is :cancel_step(_, _) and @rng.below(2) == 0
-      outcome: Outcome<Text> = if is_stopped { :canceled } else { :done("did {key.id()}") }
+      outcome: Outcome<Text> = if is_stopped {
+        :canceled
+      } else if @rng.below(4) == 0 {
+        :failed("botched {key.id()}")
+      } else {
+        :done("did {key.id()}")
+      }
+
       @give(run, [:ended(key, @outcomes.get_or_insert(key.id(), outcome))], is_crashing)
     }
     :deliver(other, inputs) => @give(other, inputs, is_crashing)

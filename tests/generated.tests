@@ -2,7 +2,7 @@
 // history that share no code with the package. Other files have the tests that use these.
 
 import durable { Canceled, Failed, Suspended, Task }
-import ./helpers { Event, Flow, Input, Run, done, key, start, stopped }
+import ./helpers { Event, Flow, Input, Run, done, failed, key, start, stopped }
 
 pub type Workflow =
   pure fn(edit Flow, Text) -> Text fails Suspended | Canceled | Failed uses nothing
@@ -19,6 +19,7 @@ pub type Line =
   | start_child
   | cancel(Pick)
   | settle(Pick, Pick)
+  | all(Pick, Pick)
   | sleep(Hours)
   | receive(Color, Hours)
   | select(Pick, Pick, Color, Hours?)
@@ -47,7 +48,14 @@ pub fn begin(edit flow: Flow) -> Memory {
 
 pub fn follow(edit flow: Flow, edit memory: Memory, lines: [Line], is_traced: Bool = false) {
   for index, line in lines {
-    news = perform(edit flow, line, edit memory.tasks, memory.seen) catch Canceled(_) { "canceled" }
+    news = perform(edit flow, line, edit memory.tasks, memory.seen) catch problem {
+      match problem {
+        Canceled(_) => "canceled"
+        Failed(failure) => "{flow.key(failure.task else never).id()} raised {failure.reason}"
+        else => fail problem
+      }
+    }
+
     memory.seen.add(" {news} at {flow.now}")
     if is_traced { _ = flow.version("line {index}: {news} at {flow.now}") }
   }
@@ -64,6 +72,7 @@ fn perform(edit flow: Flow, line: Line, edit tasks: List<Task>, seen: Str) -> Te
       outcomes = flow.settle(pair)
       return "{flow.key(pair[0]).id()} {outcomes[0]}, {flow.key(pair[1]).id()} {outcomes[1]}"
     }
+    :all(a, b) => return flow.all(two_of(tasks, a, b)).join("+")
     :sleep(hours) => flow.sleep(hours * 1h)
     :receive(color, hours) => {
       return flow.receive_until(flow.now + hours * 1h, text => text.starts_with(color.name)) else ""
@@ -101,6 +110,7 @@ fn two_of(tasks: [Task], a: Pick, b: Pick) -> List<Task> {
 pub type Action =
   | finish(Pick)
   | stop(Pick)
+  | give_up(Pick)
   | signal(Color)
   | cancel
   | pass(Hours)
@@ -208,11 +218,15 @@ pub fn play_on(edit run: Run, actions: [Action], workflow: Workflow) {
   take_turn(edit run, [start()], workflow)
   for index, action in actions + [:turn] {
     match action {
-      :finish(pick) | :stop(pick) => {
+      :finish(pick) | :stop(pick) | :give_up(pick) => {
         open = open_tasks(run.history).filter(task => not inputs.has(stopped(task)))
         if open.is_empty() { continue }
         task = open[pick % open.size]
-        inputs.push(if action is :stop(_) { stopped(task) } else { done(task, "r{index}") })
+        inputs.push(match action {
+          :stop(_) => stopped(task)
+          :give_up(_) => failed(task, "f{index}")
+          else => done(task, "r{index}")
+        })
       }
       :signal(color) => inputs.push(:signal("{index}", "{color.name} {index}"))
       :cancel => inputs.push(:cancel)

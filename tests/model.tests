@@ -4,7 +4,7 @@ import durable { BadInput }
 import ./generated {
   Actions, Color, Hours, Line, Lines, Pick, interpret, open_tasks, play, take_turn,
 }
-import ./helpers { Input, done, start, stopped }
+import ./helpers { Input, done, failed, start, stopped }
 
 test "from every point of a history, resuming makes the decisions that came next" (
   lines: Lines,
@@ -91,7 +91,15 @@ test "a history with a wrong event may be refused, but never causes a panic" (
 }
 
 // An input that may be new, a repeat, or one that the run refuses.
-type Offer = start | other_start | result(Pick) | stop(Pick) | signal(Pick, Color) | cancel
+type Offer =
+  | start
+  | other_start
+  | result(Pick)
+  | stop(Pick)
+  | failure(Pick)
+  | signal(Pick, Color)
+  | cancel
+
 type Offers = List<Offer> where it.size <= 4
 
 fn Offer.input(self) -> Input {
@@ -100,6 +108,7 @@ fn Offer.input(self) -> Input {
     :other_start => :start("run", "pie")
     :result(task) => done(task, "late")
     :stop(task) => stopped(task)
+    :failure(task) => failed(task, "late")
     :signal(id, color) => :signal("{id}", color.name)
     :cancel => :cancel
   }

@@ -98,6 +98,17 @@ fn outcome_of(known: [Event], task: Size) -> durable.Outcome<Text> {
 
 fn task_news(known: [Event], task: Size) -> Text { "run~{task} {outcome_of(known, task)}" }
 
+// What waiting for the results of these tasks should give.
+fn results_news(known: [Event], tasks: [Size]) -> Text {
+  for task in tasks {
+    if outcome_of(known, task) is :failed(reason) { return "run~{task} raised {reason}" }
+  }
+
+  results =
+    tasks.filter_map(task => if outcome_of(known, task) is :done(text) { text } else { none })
+  if results.size == tasks.size { results.join("+") } else { "canceled" }
+}
+
 // What a line that has ended should have seen, if it waited. `known` is the history up to its
 // trace.
 fn rightful_news(span: Span, known: [Event]) -> Text? {
@@ -110,12 +121,14 @@ fn rightful_news(span: Span, known: [Event]) -> Text? {
   line = innermost(span.line)
   waker = try last_waker
   match line {
-    :step | :undo => if outcome_of(known, awaited[0]) is :done(text) { text } else { "canceled" }
+    :step | :undo => results_news(known, [awaited[0]])
+    :all(_, _) => results_news(known, [awaited[0], awaited[awaited.size - 1]])
     :settle(_, _) => "{task_news(known, awaited[0])}, {task_news(known, awaited[awaited.size - 1])}"
     :race(_, _, _, _) if is_stopped(span.line, known) => {
-      done = awaited.filter(task => outcome_of(known, task) is :done(_))
-      first =
-        done.min_by(task => ending_of(known, task)?.position else never) else return "canceled"
+      in_order = awaited.sorted_by(task => ending_of(known, task)?.position else never)
+      first = in_order.first_where(task => outcome_of(known, task) is :done(_))
+        else in_order.first_where(task => outcome_of(known, task) is :failed(_))
+        else return "canceled"
       task_news(known, first)
     }
     else => match waker {
