@@ -106,8 +106,19 @@ A finished run has an `outcome`, and hands back its `unread_signals`. If a call 
 | When | What to do |
 |-|-|
 | Inputs were queued during an outage | `keep` them, oldest first, each with its own time as `now`. Then `resume` with the present time. If you resume first, a deadline that has since passed beats them. If you give an old time to `advance`, the next deadline counts from then |
-| `advance` fails with a bug in the workflow, a `Mismatch` or a `BadDecision` | `keep` the inputs, so that a step which has run isn't issued again. A kept input can't be taken back, so if it caused the failure, later turns fail too. The run hasn't ended, so `resume` it once the code is mended |
+| `advance` fails with a bug in the workflow, a `Mismatch` or a `BadDecision` | `keep` the inputs, so that a step which has run isn't issued again. A kept input can't be taken back, so if it caused the failure, later turns fail too. The run hasn't ended, so `resume` it once the code is mended, or else terminate it |
 | A run is settled | Give it any further inputs by `keep`, which works even if its code is gone. Look at `unread_signals` |
+
+### Terminating a stuck run
+**Cancel a run if you can,** by the input `:cancel`. Its code then learns how its tasks ended, and undoes its work. **Terminate it only if its code can't end it,** as when every turn fails with a bug that you won't mend, or an uncancelable part waits for something that will never come. If a parent is only waiting for a stuck child, terminate the child, so that the parent can still undo its own work.
+
+`terminate(history, reason, now)` takes no workflow, and ends an unfinished run at once as `:failed(reason)`, whatever it was waiting for and whatever has been kept. Store its turn and carry it out like any other.
+
+- **The run undoes nothing,** since its code doesn't run. What its steps have done is for you to put right, and so are its `unread_signals`.
+- Its open steps are asked to stop. Its open children are canceled, and not terminated, so they can clean up. Its parent is told of the failure. It gets no more timers.
+- As with `resume`, the turn has every command that's still needed. On a run that has already ended, in any way, that's all: nothing is recorded and the outcome stands. So it's safe to repeat.
+- It refuses a history that's damaged or empty. A run whose first turn fails has an empty one, so `keep` its start first.
+- A terminated run is never replayed again, so `advance` and `resume` work with any code. Otherwise it's like any finished run: late inputs are recorded, a parent that asks again is told again, and it's settled once its tasks have ended.
 
 ### Long histories
 Each `advance` or `resume` replays the whole history, at about 0.1 s for a million events, apart from loading them. A step takes four. So pass inputs in batches where you can, and split very long work among children. A wait is recorded with all of its tasks, so taking 10,000 tasks one at a time by `select` writes 250 MB, where `all` writes 4 MB.
@@ -117,7 +128,7 @@ Code that departs from a history fails with a `Mismatch`, which has the position
 
 To add a step, put it under `if flow.version("fraud check") >= 1 { … }`. Runs that have already passed that point get 0, and the rest get 1 for good. For a further change there, pass `newest: 2`. Once the runs on the old path are settled, and so are their parents, drop that path and write `flow.retire_version("fraud check")`. Delete that too when the same goes for the runs that have the marker.
 
-`advance` and `resume` replay every run, settled or not. So once its path is dropped, use `keep` for a settled run. With `advance`, a late signal, a repeated input or an old timer gets a `Mismatch`, and so does a parent that asks again for an outcome that a crash lost.
+`advance` and `resume` replay every run that wasn't terminated, settled or not. So once its path is dropped, use `keep` for a settled run. With `advance`, a late signal, a repeated input or an old timer gets a `Mismatch`, and so does a parent that asks again for an outcome that a crash lost.
 
 ## What's proved, and what's tested
 The proofs are made with steps, results and signals that are texts, Ints and the demo's types. They're about calls that end, so they don't rule out a panic.

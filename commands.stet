@@ -132,7 +132,7 @@ spec fn is_wanted<Step, Result, Signal>(events: [Event<Step, Result, Signal>], t
     match event.fact {
       :received(:ended(key, _)) => key.task != task
       :decided(:cancel_task(canceled)) => canceled != task
-      :decided(:finish(_)) => false
+      :decided(:finish(_) | :terminate(_)) => false
       else => true
     }
   }

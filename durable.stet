@@ -61,13 +61,13 @@ pub data Turn<Step, Result, Signal> {
   // Append these only if the history is still as long as it was, which is their first position.
   events: List<Event<Step, Result, Signal>>,
   commands: List<Command<Step, Result, Signal>>,
-  outcome: Outcome<Result>?,  // It's none until the workflow has finished.
+  outcome: Outcome<Result>?,  // It's none until the run has finished or been terminated.
 
-  // Whether the workflow has finished and all of its tasks have ended, so that it never needs
-  // `resume` again.
+  // Whether the run has an outcome and all of its tasks have ended, so that it never needs `resume`
+  // again.
   is_settled: Bool,
 
-  // Once the workflow has finished, the signals that it never took, each after its id. They may
+  // Once the run has an outcome, the signals that it never took, each after its id. They may
   // need an answer, as a payment does that comes after its order has expired.
   unread_signals: List<(Text, Signal)>,
 }
@@ -186,6 +186,22 @@ pub fn resume<Step: Owned + Copy + Equal + Json, Result: Owned + Copy + Equal + 
 
   if stored.is_empty() { fail NotStarted {} }
   run = replay(History.load(stored), now, workflow)
+  Turn.of(run, stored.size, commands_since(run, 0))
+}
+
+// Ends a run at once as failed, without running its workflow, so nothing is undone. Like `resume`,
+// it returns every command that's still needed. A run that has already ended keeps its outcome.
+pub fn terminate<Step: Owned + Copy + Json, Result: Owned + Copy + Json, Signal: Owned + Copy>(
+  stored: [Event<Step, Result, Signal>],
+  reason: Str,
+  now: Moment,
+) -> Turn<Step, Result, Signal> fails DamagedHistory | NotStarted {
+  if stored.is_empty() { fail NotStarted {} }
+  var run = History.load(stored)
+  if run.finished is none {
+    run.record(:decided(:terminate(reason)), now) catch _ { never }
+  }
+
   Turn.of(run, stored.size, commands_since(run, 0))
 }
 

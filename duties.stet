@@ -134,7 +134,7 @@ internal spec fn needs_report<Step, Result, Signal>(
   since: Int,
   is_asked_again: Bool,
 ) -> Bool {
-  finish.fact is :decided(:finish(_))
+  ends_run(finish)
     and events.first()?.fact is some(:received(:start_child(_, _)))
     and (finish.position >= since or is_asked_again)
 }
@@ -145,14 +145,13 @@ internal spec fn is_report<Step, Result, Signal>(
   events: [Event<Step, Result, Signal>],
   finish: Event<Step, Result, Signal>,
 ) -> Bool {
-  finish.fact is :decided(:finish(outcome))
-    and events.first()?.fact is some(:received(:start_child(own, _)))
+  events.first()?.fact is some(:received(:start_child(own, _)))
     and command is :deliver(run, inputs)
     and run == own.run
     and inputs.size == 1
     and inputs[0] is :ended(key, told)
     and key == own
-    and identical(told, outcome)
+    and ends_run_with(finish, told)
 }
 
 spec fn is_key<Step, Result, Signal>(
@@ -171,7 +170,7 @@ spec fn has_ended<Step, Result, Signal>(events: [Event<Step, Result, Signal>], t
   any event in events { event.fact is :received(:ended(key, _)) and key.task == task }
 }
 
-// The task was canceled, or its run finished, before the position `end`.
+// The task was canceled, or its run ended, before the position `end`.
 internal spec fn is_called_off<Step, Result, Signal>(
   events: [Event<Step, Result, Signal>],
   task: Int,
@@ -180,7 +179,7 @@ internal spec fn is_called_off<Step, Result, Signal>(
   any position, event in events {
     position < end and match event.fact {
       :decided(:cancel_task(canceled)) => canceled == task
-      :decided(:finish(_)) => true
+      :decided(:finish(_) | :terminate(_)) => true
       else => false
     }
   }
@@ -192,10 +191,24 @@ internal spec fn is_outcome<Step, Result, Signal>(
   events: [Event<Step, Result, Signal>],
 ) -> Bool {
   match outcome {
-    some(told) => any event in events {
-      event.fact is :decided(:finish(real)) and identical(told, real)
-    }
-    none => every event in events { event.fact is not :decided(:finish(_)) }
+    some(told) => any event in events { ends_run_with(event, told) }
+    none => every event in events { not ends_run(event) }
+  }
+}
+
+internal spec fn ends_run<Step, Result, Signal>(event: Event<Step, Result, Signal>) -> Bool {
+  event.fact is :decided(:finish(_) | :terminate(_))
+}
+
+// A run that's terminated has failed, with the host's reason.
+internal spec fn ends_run_with<Step, Result, Signal>(
+  event: Event<Step, Result, Signal>,
+  outcome: Outcome<Result>,
+) -> Bool {
+  match event.fact {
+    :decided(:finish(real)) => identical(outcome, real)
+    :decided(:terminate(reason)) => outcome is :failed(told) and told == reason
+    else => false
   }
 }
 

@@ -97,6 +97,7 @@ pub type Decision<Step, Result> =
   | wake(Waker)
   | version(change: Text, number: Size)
   | finish(Outcome<Result>)
+  | terminate(reason: Text)  // The host decides this one, and then the run is never replayed.
 
 pub Decision<Step: Json, Result: Json> is Json
 
@@ -153,6 +154,7 @@ internal fn Decision.reads_back<Step: Owned + Equal + Json, Result: Owned + Equa
     :start_step(_, step) | :start_child(_, step) => matching_copy(step) is not none
     :finish(:done(result)) => matching_copy(result) is not none
     :finish(:canceled | :failed(_)) | :cancel_task(_) | :wait(_) | :wake(_) | :version(_, _) => true
+    :terminate(_) => true
   }
 }
 
@@ -175,6 +177,7 @@ internal fn Decision.describe<Step: Json, Result: Json>(self) -> Text {
     :finish(:done(result)) => "finishes with {json.encode(result)}"
     :finish(:canceled) => "finishes as canceled"
     :finish(:failed(reason)) => "gives up with {json.quote(reason)}"
+    :terminate(reason) => "is terminated with {json.quote(reason)}"
   }
 }
 

@@ -182,7 +182,8 @@ internal spec fn quotes<Step, Result, Signal>(
     and identical(recorded, mismatch.recorded)
 }
 
-// Runs a workflow as far as it can go, and returns the history with any new decisions.
+// Runs a workflow as far as it can go, and returns the history with any new decisions. A
+// terminated run's workflow isn't run, since it may be what was stuck.
 internal fn replay<Step: Owned + Copy + Equal + Json, Result: Owned + Copy + Equal + Json, Signal: Owned + Copy, E>(
   take history: History<Step, Result, Signal>,
   clock: Moment,
@@ -203,6 +204,7 @@ internal fn replay<Step: Owned + Copy + Equal + Json, Result: Owned + Copy + Equ
     }
   }
 
+  if history.is_terminated() { return history }
   step = copy history.step
   first_new = history.events.size
   var flow = Flow { now: history.events[0].at, history, clock }

@@ -45,7 +45,7 @@ internal type History<Step: Owned + Copy, Result: Owned + Copy, Signal: Owned + 
   unread: SortedMap<Size, ()> = SortedMap(),
   cancel_request: Size? = none,
   internal readonly open_wait: Wait? = none,
-  internal readonly finished: Size? = none,
+  internal readonly finished: Size? = none,  // Where it finished by itself, or was terminated.
 }
   claim @events.size >= 1
   claim every position, event in @events { event.position == position }
@@ -96,7 +96,7 @@ internal type History<Step: Owned + Copy, Result: Owned + Copy, Signal: Owned + 
       :decided(:cancel_task(task)) => task < @tasks.size and @tasks[task].canceled == position
       :received(:ended(key, _)) => key.task < @tasks.size and @tasks[key.task].ended == position
       :received(:cancel) => @cancel_request == position
-      :decided(:finish(_)) => @finished == position
+      :decided(:finish(_) | :terminate(_)) => @finished == position
       else => true
     }
   }
@@ -125,7 +125,7 @@ internal type History<Step: Owned + Copy, Result: Owned + Copy, Signal: Owned + 
   }
 
   claim if @finished is some(position) {
-    position < @events.size and @events[position].fact is :decided(:finish(_))
+    position < @events.size and @events[position].fact is :decided(:finish(_) | :terminate(_))
   }
 
   claim if @cancel_request is some(position) {
@@ -243,7 +243,10 @@ fn History.append(edit self, take event: Event<Step, Result, Signal>) fails Flaw
       if waker is :signal(taken) { _ = @unread.remove(taken) }
     }
     :decided(:version(_, _)) => {}
-    :decided(:finish(_)) => @finished = position
+    :decided(:finish(_) | :terminate(_)) => {
+      @open_wait = none
+      @finished = position
+    }
   }
 
   @events.push(event)
@@ -263,10 +266,9 @@ fn History.check_input(self, input: Input<Step, Result, Signal>) fails Flaw {
 }
 
 fn History.check_decision(self, decision: Decision<Step, Result>, at: Moment) fails Flaw {
-  // A workflow that's waiting can only wake, and one that has finished can do nothing.
-  if @finished is not none or (@open_wait is not none and decision is not :wake(_)) {
-    fail :impossible
-  }
+  // A run that has finished can do nothing, and one that's waiting can only wake or be terminated.
+  if @finished is not none { fail :impossible }
+  if @open_wait is not none and decision is not :wake(_) | :terminate(_) { fail :impossible }
 
   match decision {
     :start_step(task, _) | :start_child(task, _) => if task != @tasks.size { fail :out_of_order }
@@ -276,7 +278,7 @@ fn History.check_decision(self, decision: Decision<Step, Result>, at: Moment) fa
     }
     :wait(wait) => if wait.tasks.any(task => task >= @tasks.size) { fail :unknown_task }
     :wake(waker) => if not @can_wake(waker, at) { fail :impossible }
-    :version(_, _) | :finish(_) => {}
+    :version(_, _) | :finish(_) | :terminate(_) => {}
   }
 }
 
@@ -490,6 +492,13 @@ internal fn History.task_outcome(self, task: Size) -> Outcome<Result>? {
 
 // How the run ended, if it has.
 internal fn History.outcome(self) -> Outcome<Result>? {
-  :decided(:finish(outcome)) = @events[try @finished].fact else never
-  outcome
+  match @events[try @finished].fact {
+    :decided(:finish(outcome)) => outcome
+    :decided(:terminate(reason)) => :failed(reason)
+    else => never
+  }
+}
+
+internal fn History.is_terminated(self) -> Bool {
+  @finished is some(position) and @events[position].fact is :decided(:terminate(_))
 }

@@ -71,6 +71,14 @@ test flaw_after {
   4, :decided(:wake(:cancel))             => :impossible
   4, :decided(:finish(:done(8)))          => :impossible
   6, :decided(:start_step(1, "knead"))    => :impossible
+  3, :decided(:terminate("stuck"))        => none
+  6, :decided(:terminate("stuck"))        => :impossible
+}
+
+test "no decision can follow a termination, even the end of the wait that it cut short" {
+  decision: Decision<Text, Int> = each(:wake(:task(0)), :finish(:done(8)), :terminate("again"))
+  facts = whole_run()[..4] + [:decided(:terminate("stuck")), :decided(decision)]
+  expect History.load(numbered(facts)) fails DamagedHistory { position: 5, flaw: :impossible }
 }
 
 test "a new event is never earlier than the one before it" {

@@ -43,6 +43,12 @@ pub fn Run.keep(edit self, inputs: [Input]) -> ignorable Turn {
   turn
 }
 
+pub fn Run.terminate(edit self, reason: Str) -> ignorable Turn {
+  turn = durable.terminate(@history, reason, @now)
+  @history.append(json.decode<List<Event>>(json.encode(turn.events)))
+  turn
+}
+
 pub fn start() -> Input { :start("run", "cake") }
 pub fn key(task: Size) -> durable.Key { durable.Key { run: "run", task } }
 pub fn done(task: Size, result: Str) -> Input { :ended(key(task), :done(result)) }

@@ -67,6 +67,13 @@ test "a failure is written as it always was" {
   expect run.history.map(event => json.encode(event)) == stored_failure.map(row => Text(row))
 }
 
+test "a termination is written as it always was" {
+  var run = Run {}
+  run.give([start()], mix)
+  expect run.terminate("stuck").events.map(event => json.encode(event))
+    == [`{"position":3,"at":"1970-01-01T00:00:00.000Z","fact":{"decided":{"terminate":"stuck"}}}`]
+}
+
 test "a refusal says what's wrong, and where" {
   expect "{NotStarted {}}" == "the run hasn't been started"
   expect "{BadInput { index: 2, flaw: :unknown_task }}"
