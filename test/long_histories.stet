@@ -67,6 +67,25 @@ fn timed<E>(
   history + turn.events
 }
 
+fn time_failures(started: [Event]) {
+  failures: List<Input> =
+    List.filled_by(count, task => :ended(durable.Key { run: "run", task }, :failed("no {task}")))
+  began = Clock.monotonic()
+  turn = durable.advance(started, failures.reversed(), Moment.epoch(), all_at_once)
+  if turn.outcome != :failed("no 0") { fail WrongOutcome {} }
+  Console.print("failures: {turn.events.size} new events in {(Clock.monotonic() - began).ms()} ms")
+}
+
+fn time_terminating(history: [Event]) {
+  began = Clock.monotonic()
+  turn = durable.terminate(history, "stuck", Moment.epoch())
+  took = Clock.monotonic() - began
+  if turn.outcome != :failed("stuck") { fail WrongOutcome {} }
+  Console.print(
+    "terminating: {history.size} stored events and {turn.commands.size} commands in {took.ms()} ms"
+  )
+}
+
 fn main() {
   start: Input = :start("run", count)
   _ = timed("steps in turn", history_of_steps(), [], one_by_one)
@@ -83,4 +102,8 @@ fn main() {
   kept = durable.keep(started, List.filled_by(count, ended), Moment.epoch()).events
   Console.print("keeping: {kept.size} new events in {(Clock.monotonic() - began).ms()} ms")
   _ = timed("after keeping", started + kept, [], all_at_once)
+
+  time_failures(started)
+  time_terminating(started)
+  time_terminating(history_of_steps())
 }

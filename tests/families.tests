@@ -1,5 +1,6 @@
 // Runs a generated workflow with its children, theirs and theirs, on a host that reorders and
 // repeats commands, sometimes keeps inputs before it advances, and crashes in the middle of writes.
+// Its workers sometimes fail, and its operator sometimes terminates a run.
 
 import durable { Key, Outcome }
 import random
@@ -51,6 +52,14 @@ fn World.keep_and_advance(edit self, run: Str, inputs: [Input], whole: Turn) -> 
 fn World.give(edit self, run: Str, inputs: [Input], is_crashing: Bool = false) {
   whole = @advance(run, inputs)
   turn = if @rng.below(2) == 0 { whole } else { @keep_and_advance(run, inputs, whole) }
+  @store(run, turn, is_crashing)
+}
+
+fn World.terminate(edit self, run: Str, reason: Str) {
+  @store(run, durable.terminate(@history(run), reason, @now), is_crashing: @rng.below(2) == 0)
+}
+
+fn World.store(edit self, run: Str, turn: Turn, is_crashing: Bool) {
   if not is_crashing { return @commit(run, turn) }
 
   kept = turn.events.first_items(@rng.below(turn.events.size + 1))
@@ -69,9 +78,11 @@ fn World.give(edit self, run: Str, inputs: [Input], is_crashing: Bool = false) {
 }
 
 fn World.commit(edit self, run: Str, turn: Turn) {
+  if own_outcome(@history(run)) is some(outcome) { expect turn.outcome == outcome }
   @storage.get_or_insert(run, []).extend(turn.events)
   if turn.is_settled { @settled.add(run) }
   for command in turn.commands {
+    if command is :run_step(_, _) | :wake_at(_) { expect turn.outcome is none }
     if command is :run_step(key, step) | :cancel_step(key, step) {
       expect @steps.get_or_insert(key.id(), (key, step)) == (key, step)
       expect key.run == run and ending_of(@history(run), key.task) is none
@@ -113,6 +124,7 @@ fn World.misbehave(edit self, count: Int) {
     1 => @give(anyone, [:signal("{count}", if count % 2 == 0 { "red" } else { "blue" })])
     2 => @carry_out(run, command, is_crashing: true)
     3 | 4 => @carry_out(run, command)  // It stays in the queue, and is carried out again.
+    5 => @terminate(anyone, "stuck {count}")
     else => {
       _ = @commands.swap_remove(index)
       @carry_out(run, command)
@@ -140,7 +152,12 @@ fn reported_outcome(history: [Event], task: Size) -> Outcome<Text>? {
 }
 
 fn own_outcome(history: [Event]) -> Outcome<Text>? {
-  history.filter_map(event => if event.fact is :decided(:finish(it)) { it } else { none }).first()
+  for event in history {
+    if event.fact is :decided(:finish(outcome)) { return outcome }
+    if event.fact is :decided(:terminate(reason)) { return :failed(reason) }
+  }
+
+  none
 }
 
 fn World.expect_children_in_step(self) {

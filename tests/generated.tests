@@ -135,12 +135,13 @@ pub fn open_tasks(history: [Event]) -> List<Size> {
 }
 
 // The command for each open task, as a host that had lost them all would need.
-fn task_commands(history: [Event]) -> List<durable.Command<Text, Text, Text>> {
+pub fn task_commands(history: [Event]) -> List<durable.Command<Text, Text, Text>> {
   history.filter_map(event => {
     :decided(:start_step(task, step) | :start_child(task, step)) = event.fact else return none
     if has_ended(history, task) { return none }
     is_canceled = history.any(other => {
-      other.fact == :decided(:cancel_task(task)) or other.fact is :decided(:finish(_))
+      other.fact == :decided(:cancel_task(task))
+        or other.fact is :decided(:finish(_) | :terminate(_))
     })
 
     if event.fact is :decided(:start_step(_, _)) {

@@ -2,7 +2,7 @@
 
 import durable { BadInput }
 import ./generated {
-  Actions, Color, Hours, Line, Lines, Pick, interpret, open_tasks, play, take_turn,
+  Actions, Color, Hours, Line, Lines, Pick, interpret, open_tasks, play, take_turn, task_commands,
 }
 import ./helpers { Input, done, failed, start, stopped }
 
@@ -146,4 +146,38 @@ test "keeping inputs and then advancing with none is the same as advancing with 
     events: kept.events + rest.events,
     commands: kept.commands + rest.commands,
   }
+}
+
+data Bug {}
+
+fn broken(edit _flow: helpers.Flow, _cake: Text) -> Text { fail Bug {} }
+
+test "a run can be terminated at any point, and then only receives inputs and stops its tasks" (
+  lines: Lines,
+  actions: Actions,
+  lost: u8,
+  reason: Text,
+  offers: Offers,
+) {
+  var run = play(lines, actions)
+  run.history.truncate(run.history.size - Int(lost) % run.history.size)
+  own = run.keep([]).outcome
+  turn = run.terminate(reason)
+  expect turn.outcome == (own else :failed(reason))
+  expect turn.events.size == if own is none { 1 } else { 0 }
+  expect turn.commands == task_commands(run.history)
+  expect turn.is_settled == turn.commands.is_empty()
+  if own is not none { return }
+
+  for offer in offers {
+    run.now += 1h
+    late = run.give([offer.input()], broken) catch BadInput(_) { continue }
+    expect late.outcome == turn.outcome and late.commands.is_empty()
+    expect late.events.all(event => event.fact == :received(offer.input()))
+  }
+
+  resumed = run.resume(broken)
+  expect resumed.events.is_empty() and resumed.outcome == turn.outcome
+  expect resumed.commands == task_commands(run.history)
+  expect run.terminate("again") == resumed
 }
