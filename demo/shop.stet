@@ -1,7 +1,8 @@
 // A shop's workflows. An order waits a day to be confirmed, is charged, and is shipped by a child
-// workflow. If it can't be shipped, or is canceled first, the charge is refunded.
+// workflow. If it can't be shipped, is canceled first or has its shipping terminated, the charge is
+// refunded.
 
-import durable { Canceled }
+import durable { Canceled, Failed }
 import json { Json }
 
 pub data Order { item: Text, cents: Int }
@@ -39,7 +40,14 @@ fn fulfil(edit flow: Flow, order: Order) -> Result {
 
   payment = flow.step(:charge(order.cents))
   :ok(receipt) = payment else return payment
-  shipment = flow.child(:ship(order.item)) catch Canceled(_) { :failed("canceled") }
+  shipment: Result = flow.child(:ship(order.item)) catch problem {
+    match problem {
+      Canceled(_) => :failed("canceled")
+      Failed(failure) => :failed(failure.reason)
+      else => fail problem
+    }
+  }
+
   if shipment is :failed(_) {
     _ = flow.uncancelable((edit undo) => undo.step(:refund(receipt)))
   }
@@ -53,8 +61,13 @@ fn ship(edit flow: Flow, item: Str) -> Result {
     booking = flow.start_step(:book_courier(item))
     _ = flow.race([booking], deadline: flow.now + 1h)
 
-    // A booking that ran out of time may have gone through before it could be stopped.
-    if flow.settle([booking]) is [:done(:ok(tracking))] { return :ok(tracking) }
+    // A booking that ran out of time may have gone through before it could be stopped. So may
+    // one that failed, and then trying again could send two parcels.
+    match flow.settle([booking])[0] {
+      :done(:ok(tracking)) => return :ok(tracking)
+      :failed(reason) => fail Failed { reason }
+      :done(:failed(_)) | :canceled => {}
+    }
   }
 
   :failed("no courier")

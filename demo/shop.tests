@@ -128,7 +128,7 @@ fn World.misbehave(edit self) {
 
 type BusyCouriers = Int where 0 <= it <= 3
 
-test "a customer pays once for a parcel, and for nothing else" (seed: u32, busy: BusyCouriers) {
+fn World.with_order(seed: u32, busy: BusyCouriers) -> World {
   var world = World { rng: random.new(seed), services: Services(busy) }
   order = Order { item: "kettle", cents: 2500 }
   world.begin_turn(Delivery {
@@ -137,6 +137,11 @@ test "a customer pays once for a parcel, and for nothing else" (seed: u32, busy:
   })
 
   world.commit(world.attempts.remove(0))
+  world
+}
+
+test "a customer pays once for a parcel, and for nothing else" (seed: u32, busy: BusyCouriers) {
+  var world = World.with_order(seed, busy)
   for _ in 0..150 { world.misbehave() }
   while not world.is_idle() { world.work() }
 
@@ -149,4 +154,45 @@ test "a customer pays once for a parcel, and for nothing else" (seed: u32, busy:
 
   outcome = durable.resume(world.history("order"), world.now, workflow).outcome
   expect (outcome is some(:done(:ok(_)))) == (parcels == 1)
+}
+
+const shipping = "order~1"
+
+// The operator's turn competes with those of the other hosts, and a crash may lose it.
+fn World.begin_terminating(edit self, run: Str) {
+  history = @history(run)
+  if history.is_empty() { return }
+  turn = durable.terminate(history, "stuck", @now)
+  @attempts.push(Attempt { delivery: Delivery { run, inputs: [] }, size: history.size, turn })
+}
+
+test "an order whose shipping is terminated is refunded once" (seed: u32, busy: BusyCouriers) {
+  var world = World.with_order(seed, busy)
+  for _ in 0..150 {
+    if world.rng.below(10) == 0 { world.begin_terminating(shipping) } else { world.misbehave() }
+  }
+
+  while not world.is_idle() { world.work() }
+
+  effects = world.services.effects
+  charges = effects.count(step => step is :charge(_))
+  refunds = effects.count(step => step is :refund(_))
+  parcels = effects.count(step => step is :book_courier(_))
+  expect world.storage.keys().all(run => world.settled.has(run))
+  if world.history(shipping).any(event => event.fact is :decided(:terminate(_))) {
+    // Terminating undoes nothing, so a courier may have been booked too.
+    expect charges == 1 and refunds == 1 and parcels <= 1
+    expect durable.resume(world.history("order"), world.now, workflow).outcome
+      == :done(:failed("stuck"))
+  } else {
+    expect charges <= 1 and charges - refunds == parcels
+  }
+}
+
+test "a booking that fails isn't tried again, since it may have gone through" {
+  start: Input = :start("run", :ship("kettle"))
+  history = durable.advance([], [start], Moment.epoch(), workflow).events
+  failure: Input = :ended(durable.Key { run: "run", task: 0 }, :failed("timeout"))
+  turn = durable.advance(history, [failure], Moment.epoch(), workflow)
+  expect turn.outcome == :failed("timeout") and turn.commands.is_empty()
 }
