@@ -53,7 +53,7 @@ fn main() {
 }
 ```
 
-demo/ is a fuller start: a shop's order fulfilment, with a child workflow, retries and a refund, on a host that has timers and crashes. Build it with `stet build demo/main.stet -o shop`.
+demo/ is a fuller start: a shop's order fulfilment, with a child workflow, retries and a refund (even if the child is terminated), on a host that has timers and crashes. Build it with `stet build demo/main.stet -o shop`.
 
 ## Writing a workflow
 | Call on `flow` | What it does |
@@ -147,11 +147,18 @@ The proofs are made with steps, results and signals that are texts, Ints and the
 - Its only command is a finished child's outcome, given once, and exactly when the inputs start that child again.
 - `outcome` and `is_settled` agree with the history.
 
+**Proved of `terminate`,** for any stored events, reason and time.
+- It only refuses a history that doesn't load. An unfinished run ends as failed with that reason, by one event. A run that has ended gets no event, and keeps its outcome.
+- Its commands are exactly those that are still needed, as for `resume`. It runs no step, sets no timer and starts no child without canceling it. A child always tells its parent.
+- `outcome` and `is_settled` agree with the history.
+- Afterward, whatever the code does, `advance`, `resume` and `keep` decide nothing, start nothing and give the same outcome. `resume` succeeds if the history loads, and `advance` if `keep` would. A child tells its parent again when it's resumed, or when the parent asks.
+
 **Proved of the replay:**
 - Nothing new is decided until the replay has passed every recorded decision. When the code starts or cancels a task, waits or finishes, that has to match the next recorded decision. The first that doesn't is the `Mismatch`, and then there's no turn, whatever the workflow does next.
 - A wait whose end is recorded ends in the same way, at the same `flow.now`, and `select` returns that winner.
 - When a wait is first decided, it goes to the earliest of its tasks, the unread signals that it accepts and a cancel that it listens for, if that came in time. Otherwise it goes to the deadline, once that has come. `sleep_until` never returns early.
-- What `settle` returns is how each task really ended, even in a canceled run.
+- What `settle` returns is how each task really ended, even in a canceled run. So is the outcome of a task that wins a `select` or a `race`, and each result that `all` returns.
+- `all` only raises `Failed` once every task has ended, and for the first in its list that failed, with that task's reason. Neither `all` nor `race` raises `Canceled` if one of its tasks failed.
 - `version` gives a run that's past that point its marker's version, or 0 if it has none, and adds nothing to its history. Any other run gets the newest. Asking again gives the same answer.
 - No new step, child's start or outcome gets past the check that it can be read back, wherever it is in a turn.
 - No two keys have the same `id()`, and none is an id that a host can give a run.
@@ -159,11 +166,11 @@ The proofs are made with steps, results and signals that are texts, Ints and the
 **Checked on every call:** that the stored events are in order and fit together, that each new step, result and signal can be read back from its JSON, that only a wait or a mismatch suspends a workflow, and that `settle` has waited for all of its tasks.
 
 **Only tested:**
-- That a sound history loads, that valid inputs are accepted and signals and cancels are recorded, that inputs keep their order, and that unchanged code never departs from its own history. The proofs say what a turn holds, and not that there is one.
+- That a sound history loads, that valid inputs are accepted and signals and cancels are recorded, that a result or a failure is refused for a canceled task, that inputs keep their order, and that unchanged code never departs from its own history. The proofs say what a turn holds, and not that there is one.
 - Which decisions each call on `flow` asks for, and whether its wait listens for signals and a cancel. That includes what `race` and a cancel stop, `uncancelable` and `retire_version`.
-- What `step`, `all`, `race` and `receive` hand back, `unread_signals`, that the outcome which is recorded is the workflow's, that a wake isn't dated later than the host's time (which would let a timer go off early), that a `Mismatch` reaches the host unchanged, the wording of reports, and the JSON of events.
+- What `step`, `child`, `wait` and `receive` hand back, which task wins a canceled run's race, `unread_signals`, that the outcome which is recorded is the workflow's (including a failure's reason), that a wake isn't dated later than the host's time (which would let a timer go off early), that a `Mismatch` reaches the host unchanged, the wording of reports, and the JSON of events.
 - That a run resumes when JSON loses part of an input, such as a skipped field, and that a step or an outcome which loses a part is handed out without it from the first time.
 - That keeping inputs and then advancing gives the same events and commands as advancing with them.
 - That parents and children work together, and that a replay's time stays in step with its history.
 
-Besides examples, generated workflows are resumed from every point of their histories, and each of their waits is judged by a plain search. They're also changed twice under a marker, and run with three generations of children on a host that crashes in the middle of writes. The demo's shop is run by several such hosts at once.
+Besides examples, generated workflows are resumed from every point of their histories, and each of their waits is judged by a plain search. They're also changed twice under a marker, and run with three generations of children on a host that crashes in the middle of writes. Their tasks fail, and they're terminated at any point. The demo's shop is run by several such hosts at once, while an operator terminates its shipping.

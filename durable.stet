@@ -196,6 +196,10 @@ pub fn terminate<Step: Owned + Copy + Json, Result: Owned + Copy + Json, Signal:
   reason: Str,
   now: Moment,
 ) -> Turn<Step, Result, Signal> fails DamagedHistory | NotStarted {
+  // It only refuses a history that doesn't load. proved.stet says what's in the turn.
+  claim if History.load(stored) fails { fails }
+  claim if History.load(stored) succeeds { succeeds }
+
   if stored.is_empty() { fail NotStarted {} }
   var run = History.load(stored)
   if run.finished is none {

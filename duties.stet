@@ -166,7 +166,10 @@ spec fn is_key<Step, Result, Signal>(
   }
 }
 
-spec fn has_ended<Step, Result, Signal>(events: [Event<Step, Result, Signal>], task: Int) -> Bool {
+internal spec fn has_ended<Step, Result, Signal>(
+  events: [Event<Step, Result, Signal>],
+  task: Int,
+) -> Bool {
   any event in events { event.fact is :received(:ended(key, _)) and key.task == task }
 }
 

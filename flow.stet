@@ -2,6 +2,7 @@
 // as a new one if there are none left.
 
 import json { Json }
+import ./duties { has_ended }
 import ./events { Decision, Event, Key, Outcome, Wait, Waker }
 import ./history { History, fits_wait, has_no_decision, is_rightful }
 
@@ -153,6 +154,15 @@ spec fn ended_with<Step, Result, Signal>(
   }
 }
 
+spec fn has_failed<Step, Result, Signal>(
+  events: [Event<Step, Result, Signal>],
+  task: Task,
+) -> Bool {
+  any event in events {
+    event.fact is :received(:ended(key, :failed(_))) and key.task == task.number
+  }
+}
+
 spec fn marked_version<Step, Result, Signal>(
   event: Event<Step, Result, Signal>,
   change: Str,
@@ -194,6 +204,9 @@ internal fn replay<Step: Owned + Copy + Equal + Json, Result: Owned + Copy + Equ
 ) -> History<Step, Result, Signal> fails Mismatch<Step, Result> | BadDecision<Step, Result> | E {
   // A run is never left with nothing to wait for.
   claim if succeeds { result.finished is not none or result.open_wait is not none }
+
+  // No code can change a terminated run, or make its turn fail.
+  claim if (old history).is_terminated() { succeeds and identical(result, old history) }
 
   // Each new decision can be read back, wherever it is in the turn.
   claim if succeeds {
@@ -301,6 +314,28 @@ pub fn Flow.wait(edit self, task: Task) -> Result fails Suspended | Canceled | F
 // this fails with the list's first failure, or else with Canceled, and `settle` says what became of
 // the others.
 pub fn Flow.all(edit self, tasks: [Task]) -> List<Result> fails Suspended | Canceled | Failed {
+  // Each result is the one that its task really gave.
+  claim if succeeds {
+    result.size == tasks.size
+      and every index, task in tasks { ended_with(@history.events, task, :done(result[index])) }
+  }
+
+  // A failure is the first in the list, and is only raised once every task has ended.
+  claim if fails Failed(failure) {
+    (every task in tasks { has_ended(@history.events, task.number) }) and any index, task in tasks {
+      failure.task == task
+        and ended_with(@history.events, task, :failed(failure.reason))
+        and every earlier in 0..index { not has_failed(@history.events, tasks[earlier]) }
+    }
+  }
+
+  // A failure is never passed off as a cancel.
+  claim if fails Canceled(_) {
+    every task in tasks {
+      has_ended(@history.events, task.number) and not has_failed(@history.events, task)
+    }
+  }
+
   outcomes = @settle(tasks)
   for index, task in tasks {
     if outcomes[index] is :failed(reason) { fail Failed { reason, task } }
@@ -417,6 +452,16 @@ pub fn Flow.race(
   deadline: Moment? = none,
   accepts: pure fn(Signal) -> Bool uses nothing = no_signal,
 ) -> Winner<Result, Signal> fails Suspended | Canceled {
+  // Canceled or not, the winner is shown as it really ended.
+  claim if succeeds and result is :task(task, outcome) {
+    ended_with(@history.events, task, outcome)
+  }
+
+  // A result or a failure is never passed off as a cancel.
+  claim if fails Canceled(_) {
+    every task in tasks { ended_with(@history.events, task, :canceled) }
+  }
+
   winner = @select(tasks, deadline, accepts) catch Canceled(canceled) {
     outcomes = @settle(tasks)
     var done = List<Size>(), failed = List<Size>()
@@ -633,6 +678,9 @@ fn Flow.next_waker(
 pub fn no_signal<Signal>(_signal: Signal) -> Bool { false }
 
 fn Flow.finish(edit self, take outcome: Outcome<Result>) {
+  claim @follows(old self)
+  claim @is_suspended or (@history.finished is some(position) and position < @cursor)
+
   @decide(:finish(outcome)) catch Suspended(_) {}  // There's nothing left to stop.
 }
 

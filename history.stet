@@ -213,6 +213,9 @@ internal fn History.load(stored: [Event<Step, Result, Signal>]) -> History<Step,
 // Adds a new event. If the clock has gone back, the event gets the time of the one before it.
 internal fn History.record(edit self, take fact: Fact<Step, Result, Signal>, now: Moment)
     fails Flaw {
+  // Nothing stands in the way of terminating an unfinished run.
+  claim if old @finished is none and (old fact) is :decided(:terminate(_)) { succeeds }
+
   @append(Event { position: @events.size, at: max(now, @latest_time()), fact })
 }
 

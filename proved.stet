@@ -6,8 +6,9 @@
 // script makes the same calls and ends in the same way. A new method of Flow needs a case in Call.
 
 import ./durable { Canceled, Failed, Task }
-import ./duties { arrival_time, has_endings, only_repeat_outcome }
+import ./duties { arrival_time, ends_run, has_endings, is_outcome, only_repeat_outcome }
 import ./flow { quotes }
+import ./history { History }
 
 type Flow = durable.Flow<Text, Text, Text>
 type Event = durable.Event<Text, Text, Text>
@@ -103,7 +104,99 @@ pub fn keep_texts(stored: [Event], inputs: [Input], now: Moment) -> Turn {
     }
   }
 
+  claim if succeeds and was_terminated(stored) { stays_ended(result, stored) }
+  claim if succeeds
+      and was_terminated(stored)
+      and inputs.any(input => input is :start_child(_, _)) {
+    tells_parent(result, stored)
+  }
+
   durable.keep(stored, inputs, now)
+}
+
+pub fn terminate_texts(stored: [Event], reason: Text, now: Moment) -> Turn {
+  // It gives every command that's still needed, as resuming does.
+  claim if succeeds {
+    result.reports(stored + result.events, stored.size, 0, false)
+  }
+
+  claim if succeeds { is_harmless(result, stored) and starts_nothing(result) }
+
+  // A run that has ended is left alone. Any other fails with the reason, by just one event.
+  claim if succeeds {
+    if any event in stored { ends_run(event) } {
+      result.events.is_empty() and stays_ended(result, stored)
+    } else {
+      result.outcome == :failed(reason)
+        and result.events.size == 1
+        and result.events[0].fact == :decided(:terminate(reason))
+        and result.events[0].at == arrival_time(stored, now)
+    }
+  }
+
+  // A child always tells its parent.
+  claim if succeeds { tells_parent(result, stored) }
+
+  durable.terminate(stored, reason, now)
+}
+
+pub fn advance_terminated(stored: [Event], inputs: [Input], now: Moment, script: Script) -> Turn {
+  proved require was_terminated(stored)
+
+  // Whatever the code does, the run stays as it ended, and only refuses what `keep` would.
+  claim if succeeds { stays_ended(result, stored) }
+  claim if durable.keep(stored, inputs, now) succeeds { succeeds }
+
+  // A parent that asks again is told again.
+  claim if succeeds and inputs.any(input => input is :start_child(_, _)) {
+    tells_parent(result, stored)
+  }
+
+  durable.advance(stored, inputs, now, (edit flow, _) => perform(edit flow, script))
+}
+
+pub fn resume_terminated(stored: [Event], now: Moment, script: Script) -> Turn {
+  proved require was_terminated(stored)
+
+  claim if succeeds { stays_ended(result, stored) and tells_parent(result, stored) }
+  claim if History.load(stored) succeeds { succeeds }
+
+  durable.resume(stored, now, (edit flow, _) => perform(edit flow, script))
+}
+
+spec fn was_terminated(stored: [Event]) -> Bool {
+  any event in stored { event.fact is :decided(:terminate(_)) }
+}
+
+// The turn decides and starts nothing, and its outcome is the one that was stored.
+spec fn stays_ended(turn: Turn, stored: [Event]) -> Bool {
+  (every event in turn.events { event.fact is :received(_) })
+    and starts_nothing(turn)
+    and turn.outcome is not none
+    and is_outcome(turn.outcome, stored)
+}
+
+// No step is run and no timer is set. A child's start only goes out with its cancel.
+spec fn starts_nothing(turn: Turn) -> Bool {
+  every command in turn.commands {
+    match command {
+      :run_step(_, _) | :wake_at(_) => false
+      :cancel_step(_, _) => true
+      :deliver(_, inputs) => inputs.last() is some(:cancel | :ended(_, _))
+    }
+  }
+}
+
+// If the run is a child, the turn gives its parent the outcome.
+spec fn tells_parent(turn: Turn, stored: [Event]) -> Bool {
+  some(:received(:start_child(own, _))) = stored.first()?.fact else return true
+  any command in turn.commands {
+    command is :deliver(run, inputs)
+      and run == own.run
+      and inputs.first() is some(:ended(key, outcome))
+      and key == own
+      and turn.outcome == outcome
+  }
 }
 
 // The turn's events go after the stored ones, and it neither runs nor stops a step that has ended.
