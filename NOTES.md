@@ -1,7 +1,11 @@
 # Notes
 
 ## Open questions
-None.
+- What should `retry` raise if its run is canceled while a try is open, and that try then fails with
+  tries left? The ticket only says that the retrying ends. It raises the failure, as a plain step
+  does, since `Canceled` would break rules 7 and 12.
+- Should a workflow hear of failed tries when a cancel cuts a pause short, or a later try is reported
+  as canceled? They may have had an effect. It gets just `Canceled`, as from any sleep or step.
 
 ## Rules that must always hold
 1. A run that resumes from any stored history, even half of one write, keeps every decision that it
@@ -24,6 +28,9 @@ None.
 11. Any unfinished run can be terminated, whatever its code does. Once that's stored it starts
     nothing more, its outcome never changes, and no crash keeps its parent from hearing.
 12. A task that failed is never shown to its workflow as canceled or done, and is never issued again.
+13. `retry` makes no more tries than it's given, has one at most open at a time, and starts none
+    before its pause is over.
+14. A crash neither uses up a try nor starts a stored pause again.
 
 ## Other rules
 - An input arrives at the `now` of the call that gives it.
@@ -31,6 +38,9 @@ None.
   already given the wait to the deadline.
 - If the host's clock goes back, a run's time stands still until the clock has caught up.
 - After a sleep, `flow.now` is when the run really woke, which may be after the deadline.
+- As with any sleep, a cancel that comes after a pause's deadline doesn't cut it short, even if the
+  run hasn't woken yet or the pause is below zero. The next try starts, is asked at once to stop, and
+  is the last.
 - A step that ran twice keeps its first ending, whether that's a result or a failure, and so does a
   signal's id its first signal.
 - A result or a failure for a task that was reported as canceled is refused, since nobody would undo
