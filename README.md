@@ -59,6 +59,7 @@ demo/ is a fuller start: a shop's order fulfilment, with a child workflow, retri
 | Call on `flow` | What it does |
 |-|-|
 | `step(step)`, `child(step)` | Has a worker, or another run, carry out the step, and returns its result |
+| `retry(step, tries, pause)` | Runs a step that's safe to repeat up to `tries` times, with a pause after each failure, and returns the first result. See "Retrying a step" |
 | `start_step(step)`, `start_child(step)` | Returns a Task without waiting |
 | `wait(task)`, `all(tasks)` | Waits for results. `all` waits for every task, even if one has failed |
 | `settle(tasks)` | Waits for each task to be `:done(result)`, `:canceled` or `:failed(reason)` |
@@ -79,6 +80,13 @@ demo/ is a fuller start: a shop's order fulfilment, with a child workflow, retri
 - **Composing.** Pass `edit flow` to your own functions. To run sequences of steps side by side, make them children.
 - **A Task belongs to the run that started it.** Don't carry one out, as in a failure, and use it in another run. There it means that run's task with the same number, and waiting for it or canceling it panics if there's none.
 - **Canceling.** A workflow learns of the input `:cancel` when it waits. A task that it starts before then may still run, so call `sleep(0s)` first if that matters, as after an `uncancelable` part. A sleep, a `receive` or a `select` fails with `Canceled`. The other waits first cancel their tasks and see how they end, so `step` still returns a result that couldn't be stopped. From then on, starting a task or waiting for something new fails with `Canceled`, except inside `uncancelable`. A workflow that lets `Canceled` out ends as `:canceled`. A run that finishes cancels the tasks that it leaves behind.
+
+### Retrying a step
+`flow.retry(step, tries: 3, pause: 10m)` runs the step, and if that fails, sleeps for the pause and runs it again. If the last try fails, it raises that try's `Failed` at once. `tries` has to be at least 1. A pause counts from when the run woke to the failure, and one of zero or less sets no timer.
+
+- **It's for steps that are safe to repeat.** Each try is a task with its own key, so `key.id()` won't show a service that it's a repeat, and a try that failed may have had an effect.
+- **Canceling the run ends the retrying,** except inside `uncancelable`. In a pause, the call fails with `Canceled`. An open try is asked to stop, and the call ends as `step` would: with its result, its `Failed` or `Canceled`. A try that's reported as canceled is always the last. So **`Canceled` from `retry` doesn't mean that the step had no effect,** since earlier tries may have failed.
+- A try is recorded as a `step` is, and a pause as a `sleep` is. So you can change `step` to `retry` without a version marker, for runs in which that step hasn't failed.
 
 ## Writing a host
 Call `advance(history, inputs, now, workflow)` whenever something happens to a run. The inputs are `:start(id, step)`, `:ended(key, outcome)`, `:signal(id, signal)` and `:cancel`, and repeating one is harmless.

@@ -282,6 +282,25 @@ pub fn Flow.step(edit self, take step: Step) -> Result fails Suspended | Cancele
   @wait(@start_step(step))
 }
 
+// Runs a step up to `tries` times, sleeping for the pause after each failure but the last, and
+// returns the first result. Each try has its own key, and one that failed may have had an effect,
+// so this is only for steps that are safe to repeat.
+pub fn Flow.retry(edit self, take step: Step, tries: Int, pause: Duration) -> Result
+    fails Suspended | Canceled | Failed {
+  require tries >= 1
+
+  for _ in 1..tries {
+    return @step(step) catch Failed(failure) {
+      // The sleep would fail with Canceled, and hide how the try that it was stopping ended.
+      if @is_canceled and @is_cancelable { fail failure }
+      @sleep(pause)
+      continue
+    }
+  }
+
+  @step(step)
+}
+
 // Starts a step, and carries on without waiting for it.
 pub fn Flow.start_step(edit self, take step: Step) -> Task fails Suspended | Canceled {
   @start_task(:start_step(@task_count, step))

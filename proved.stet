@@ -19,6 +19,7 @@ type Mismatch = durable.Mismatch<Text, Text>
 // A wait accepts the signals that it lists.
 pub type Call =
   | step(Text)
+  | retry(Text, tries: Int, pause: Duration)
   | start_step(Text)
   | child(Text)
   | start_child(Text)
@@ -248,6 +249,7 @@ fn make_call(edit flow: Flow, call: Call) {
 
   match call {
     :step(step) => _ = flow.step(step)
+    :retry(step, tries, pause) => _ = flow.retry(step, tries, pause)
     :start_step(step) => _ = flow.start_step(step)
     :child(step) => _ = flow.child(step)
     :start_child(step) => _ = flow.start_child(step)
