@@ -9,6 +9,7 @@ type Input = durable.Input<Int, Int, Int>
 type Fact = durable.Fact<Int, Int, Int>
 
 const count = 250_000
+const total_of_steps = count * (count - 1) / 2  // What each workflow here ends with.
 
 data WrongOutcome {}
 
@@ -21,6 +22,8 @@ fn one_by_one(edit flow: Flow, size: Int) -> Int {
 fn all_at_once(edit flow: Flow, size: Int) -> Int {
   flow.all(List.filled_by(size, n => flow.start_step(n))).sum()
 }
+
+fn retry_until_done(edit flow: Flow, size: Int) -> Int { flow.retry(size, Int.max_value(), 0s) }
 
 // The negative signals that come before these are never taken.
 fn add_signals(edit flow: Flow, size: Int) -> Int {
@@ -41,6 +44,28 @@ fn history_of_steps() -> List<Event> {
     facts.push(:decided(:wake(:task(task))))
   }
 
+  as_history(facts)
+}
+
+// Each try fails and is followed by its pause, apart from the last.
+fn history_of_tries() -> List<Event> {
+  var facts: List<Fact> = [:received(:start("run", count))]
+  for task in 0..count {
+    is_last = task == count - 1
+    outcome: durable.Outcome<Int> = if is_last { :done(total_of_steps) } else { :failed("busy") }
+    facts.push(:decided(:start_step(task, count)))
+    facts.push(:decided(:wait(durable.Wait { tasks: [task] })))
+    facts.push(:received(:ended(durable.Key { run: "run", task }, outcome)))
+    facts.push(:decided(:wake(:task(task))))
+    if is_last { break }
+    facts.push(:decided(:wait(durable.Wait { deadline: Moment.epoch() })))
+    facts.push(:decided(:wake(:deadline)))
+  }
+
+  as_history(facts)
+}
+
+fn as_history(facts: [Fact]) -> List<Event> {
   List.filled_by(facts.size, position => Event {
     position,
     at: Moment.epoch(),
@@ -60,7 +85,7 @@ fn timed<E>(
   began = Clock.monotonic()
   turn = durable.advance(history, inputs, Moment.epoch(), workflow)
   took = Clock.monotonic() - began
-  if turn.outcome != :done(count * (count - 1) / 2) { fail WrongOutcome {} }
+  if turn.outcome != :done(total_of_steps) { fail WrongOutcome {} }
   Console.print(
     "{title}: {history.size} stored and {turn.events.size} new events in {took.ms()} ms"
   )
@@ -89,6 +114,7 @@ fn time_terminating(history: [Event]) {
 fn main() {
   start: Input = :start("run", count)
   _ = timed("steps in turn", history_of_steps(), [], one_by_one)
+  _ = timed("tries of one step", history_of_tries(), [], retry_until_done)
 
   started = durable.advance([], [start], Moment.epoch(), all_at_once).events
   fanned = timed("steps at once", started, List.filled_by(count, ended).reversed(), all_at_once)

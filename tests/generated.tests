@@ -9,12 +9,14 @@ pub type Workflow =
 
 pub type Color = red | blue
 pub type Hours = Int where 0 <= it <= 3
+pub type Tries = Int where 1 <= it <= 4
 pub type Version = Int where 0 <= it <= 2
 pub type Pick = Int where 0 <= it <= 5
 
 // One line of a workflow. A Pick chooses among the tasks that have been started.
 pub type Line =
   | step
+  | retry(Tries, Hours)
   | start_step
   | start_child
   | cancel(Pick)
@@ -64,6 +66,7 @@ pub fn follow(edit flow: Flow, edit memory: Memory, lines: [Line], is_traced: Bo
 fn perform(edit flow: Flow, line: Line, edit tasks: List<Task>, seen: Str) -> Text {
   match line {
     :step => return flow.step(seen)
+    :retry(tries, hours) => return flow.retry(seen, tries, hours * 1h)
     :start_step => tasks.push(flow.start_step(seen))
     :start_child => tasks.push(flow.start_child(seen))
     :cancel(a) => flow.cancel(tasks[a % tasks.size])

@@ -1,0 +1,90 @@
+// Runs one `retry` on generated schedules, with crashes, and judges it by its history alone.
+
+import durable { Outcome, Waker }
+import ./generated { Action, Pick, Tries, ending_of, play_on }
+import ./helpers { Event, Flow, Run }
+
+type Pause = Int where -1 <= it <= 2  // In hours.
+
+data Plan { tries: Tries, pause: Pause, is_uncancelable: Bool }
+
+// Most rounds fail the open try, so that runs often reach their last one.
+data Round { before: Action, after: Action, crash: Pick? }
+type Rounds = List<Round> where it.size <= 8
+
+fn send(edit flow: Flow, plan: Plan) -> Text {
+  if plan.is_uncancelable {
+    flow.uncancelable((edit inner) => inner.retry("send", plan.tries, plan.pause * 1h))
+  } else {
+    flow.retry("send", plan.tries, plan.pause * 1h)
+  }
+}
+
+fn play_rounds(plan: Plan, rounds: [Round]) -> Run {
+  var actions = List<Action>()
+  for round in rounds {
+    turn: Action = if round.crash is some(kept) { :crash(kept) } else { :turn }
+    actions.extend([round.before, :give_up(0), round.after, turn, :pass(1), turn])
+  }
+
+  var run = Run {}
+  play_on(edit run, actions, (edit flow, _) => send(edit flow, plan))
+  run
+}
+
+fn starts(history: [Event]) -> List<Event> {
+  history.filter(event => event.fact is :decided(:start_step(_, _)))
+}
+
+fn wake_by(history: [Event], waker: Waker) -> Event? {
+  history.first_where(event => event.fact == :decided(:wake(waker)))
+}
+
+fn outcome_of(history: [Event], task: Size) -> Outcome<Text>? {
+  :received(:ended(_, outcome)) = (try ending_of(history, task)).fact else never
+  outcome
+}
+
+fn end_of_pause(history: [Event], task: Size, plan: Plan) -> Moment {
+  woke = wake_by(history, :task(task)) else panic("the run hasn't woken to task {task}")
+  woke.at + plan.pause * 1h
+}
+
+test "a try only starts if one is left, the one before has failed, and the pause is over" (
+  plan: Plan,
+  rounds: Rounds,
+) {
+  history = play_rounds(plan, rounds).history
+  expect starts(history).size <= plan.tries
+  for task, event in starts(history) {
+    expect event.fact == :decided(:start_step(task, "send"))
+    if task == 0 { continue }
+    known = history[..event.position]
+    expect outcome_of(known, task - 1) is some(:failed(_))
+    expect event.at >= end_of_pause(known, task - 1, plan)
+    expect wake_by(known, :cancel) is none
+  }
+}
+
+test "a retry ends as its latest try did, unless that failed and is owed a pause" (
+  plan: Plan,
+  rounds: Rounds,
+) {
+  var run = play_rounds(plan, rounds)
+  turn = run.resume((edit flow, _) => send(edit flow, plan))
+  latest = starts(run.history).size - 1
+  outcome = outcome_of(run.history, latest)
+  if outcome is not some(:failed(_)) or latest + 1 == plan.tries {
+    expect turn.outcome == outcome
+    return
+  }
+
+  ending = ending_of(run.history, latest) else never
+  due = end_of_pause(run.history, latest, plan)
+  cancel = run.history.first_where(it => it.fact is :received(:cancel) and not plan.is_uncancelable)
+  if cancel is some(request) {
+    expect turn.outcome == if request.position < ending.position { outcome } else { :canceled }
+  } else {
+    expect turn.outcome is none and turn.commands == [:wake_at(due)] and run.now < due
+  }
+}
