@@ -129,7 +129,7 @@ A finished run has an `outcome`, and hands back its `unread_signals`. If a call 
 - A terminated run is never replayed again, so `advance` and `resume` work with any code. Otherwise it's like any finished run: late inputs are recorded, a parent that asks again is told again, and it's settled once its tasks have ended.
 
 ### Long histories
-Each `advance` or `resume` replays the whole history, at about 0.1 s for a million events, apart from loading them. A step takes four. So pass inputs in batches where you can, and split very long work among children. A wait is recorded with all of its tasks, so taking 10,000 tasks one at a time by `select` writes 250 MB, where `all` writes 4 MB.
+Each `advance` or `resume` replays the whole history, at about 0.1 s for a million events, apart from loading them. A step takes four, and a sleep or a retry's pause takes two. So pass inputs in batches where you can, and split very long work among children. A wait is recorded with all of its tasks, so taking 10,000 tasks one at a time by `select` writes 250 MB, where `all` writes 4 MB.
 
 ## Changing a workflow
 Code that departs from a history fails with a `Mismatch`, which has the position of the first difference, what's recorded there and what the code did. To try new code before you deploy it, call `resume` on stored histories and discard the turns.
@@ -167,6 +167,9 @@ The proofs are made with steps, results and signals that are texts, Ints and the
 - When a wait is first decided, it goes to the earliest of its tasks, the unread signals that it accepts and a cancel that it listens for, if that came in time. Otherwise it goes to the deadline, once that has come. `sleep_until` never returns early.
 - What `settle` returns is how each task really ended, even in a canceled run. So is the outcome of a task that wins a `select` or a `race`, and each result that `all` returns.
 - `all` only raises `Failed` once every task has ended, and for the first in its list that failed, with that task's reason. Neither `all` nor `race` raises `Canceled` if one of its tasks failed.
+- `step` returns its own task's result, or raises that task's failure.
+- `retry` makes no more tries than it's given. Each but the first starts only once the one before has failed, and, by the run's own clock, at least the pause after the run woke to that.
+- `retry` returns its latest try's result, or raises that try's failure, which it only does with tries left if the run is canceled. Once it has made a try, it only raises `Canceled` if its latest was reported as canceled, or a cancel ended its latest wait.
 - `version` gives a run that's past that point its marker's version, or 0 if it has none, and adds nothing to its history. Any other run gets the newest. Asking again gives the same answer.
 - No new step, child's start or outcome gets past the check that it can be read back, wherever it is in a turn.
 - No two keys have the same `id()`, and none is an id that a host can give a run.
@@ -176,9 +179,10 @@ The proofs are made with steps, results and signals that are texts, Ints and the
 **Only tested:**
 - That a sound history loads, that valid inputs are accepted and signals and cancels are recorded, that a result or a failure is refused for a canceled task, that inputs keep their order, and that unchanged code never departs from its own history. The proofs say what a turn holds, and not that there is one.
 - Which decisions each call on `flow` asks for, and whether its wait listens for signals and a cancel. That includes what `race` and a cancel stop, `uncancelable` and `retire_version`.
-- What `step`, `child`, `wait` and `receive` hand back, which task wins a canceled run's race, `unread_signals`, that the outcome which is recorded is the workflow's (including a failure's reason), that a wake isn't dated later than the host's time (which would let a timer go off early), that a `Mismatch` reaches the host unchanged, the wording of reports, and the JSON of events.
+- That each try of `retry` is the step that it was given, that a pause is no longer than was asked, that a cancel ends the retrying, that a crash neither uses up a try nor starts a stored pause again, and that it can take a plain step's place.
+- What `child`, `wait` and `receive` hand back, which task wins a canceled run's race, `unread_signals`, that the outcome which is recorded is the workflow's (including a failure's reason), that a wake isn't dated later than the host's time (which would let a timer go off early), that a `Mismatch` reaches the host unchanged, the wording of reports, and the JSON of events.
 - That a run resumes when JSON loses part of an input, such as a skipped field, and that a step or an outcome which loses a part is handed out without it from the first time.
 - That keeping inputs and then advancing gives the same events and commands as advancing with them.
 - That parents and children work together, and that a replay's time stays in step with its history.
 
-Besides examples, generated workflows are resumed from every point of their histories, and each of their waits is judged by a plain search. They're also changed twice under a marker, and run with three generations of children on a host that crashes in the middle of writes. Their tasks fail, and they're terminated at any point. The demo's shop is run by several such hosts at once, while an operator terminates its shipping.
+Besides examples, generated workflows are resumed from every point of their histories, and each of their waits is judged by a plain search. They're also changed twice under a marker, and run with three generations of children on a host that crashes in the middle of writes. Their tasks fail and are retried, and they're terminated at any point. The demo's shop is run by several such hosts at once, while an operator terminates its shipping.

@@ -163,6 +163,36 @@ spec fn has_failed<Step, Result, Signal>(
   }
 }
 
+// Since then the workflow has neither started a task, nor passed the recorded start of a step.
+spec fn Flow.has_started_nothing(self, before: Flow<Step, Result, Signal>) -> Bool {
+  @task_count == before.task_count and every position, event in @history.events {
+    if before.cursor <= position < @cursor { event.fact is not :decided(:start_step(_, _)) }
+  }
+}
+
+// The task that the workflow started last ended in this way.
+spec fn Flow.latest_ended_with(self, outcome: Outcome<Result>) -> Bool {
+  @task_count > 0 and ended_with(@history.events, Task { number: @task_count - 1 }, outcome)
+}
+
+// Before this position the task had failed, and the run had woken to that at least a pause earlier.
+spec fn has_paused<Step, Result, Signal>(
+  events: [Event<Step, Result, Signal>],
+  task: Int,
+  pause: Duration,
+  position: Int,
+) -> Bool {
+  0 <= position < events.size
+    and (any earlier in 0..position {
+      events[earlier].fact is :received(:ended(key, :failed(_))) and key.task == task
+    })
+    and any earlier in 0..position {
+      events[earlier].fact is :decided(:wake(:task(waker)))
+        and waker == task
+        and events[earlier].at + pause <= events[position].at
+    }
+}
+
 spec fn marked_version<Step, Result, Signal>(
   event: Event<Step, Result, Signal>,
   change: Str,
@@ -279,6 +309,34 @@ pub fn Flow.key(self, task: Task) -> Key { @history.key(task.number) }
 
 // Runs a step, and returns its result.
 pub fn Flow.step(edit self, take step: Step) -> Result fails Suspended | Canceled | Failed {
+  // It starts one task at most.
+  claim old @task_count <= @task_count <= old @task_count + 1
+  claim every position, event in @history.events {
+    if old @cursor <= position < @cursor and event.fact is :decided(:start_step(task, _)) {
+      task == old @task_count and @task_count == task + 1
+    }
+  }
+
+  // It ends as that task did, and a failure is raised when the run wakes to it.
+  claim if succeeds {
+    @task_count > old @task_count and @latest_ended_with(:done(result))
+  }
+
+  claim if fails Failed(failure) {
+    @task_count > old @task_count
+      and failure.task?.number == @task_count - 1
+      and @latest_ended_with(:failed(failure.reason))
+      and @was_woken_by(:task(@task_count - 1))
+  }
+
+  claim if fails Canceled(_) {
+    if @task_count > old @task_count {
+      @latest_ended_with(:canceled)
+    } else {
+      old @is_canceled and @is_cancelable
+    }
+  }
+
   @wait(@start_step(step))
 }
 
@@ -289,7 +347,44 @@ pub fn Flow.retry(edit self, take step: Step, tries: Int, pause: Duration) -> Re
     fails Suspended | Canceled | Failed {
   require tries >= 1
 
-  for _ in 1..tries {
+  spec first = old @task_count
+
+  // It makes no more tries than it's given. Each but the first starts after the one before has
+  // failed, so only one is ever open, and after the pause.
+  claim @task_count <= first + tries
+  claim every position, event in @history.events {
+    if old @cursor <= position < @cursor and event.fact is :decided(:start_step(task, _)) {
+      first <= task < @task_count
+        and (task == first or has_paused(@history.events, task - 1, pause, position))
+    }
+  }
+
+  // A result or a failure is the latest try's, and it only gives up early in a canceled run.
+  claim if succeeds { @task_count > first and @latest_ended_with(:done(result)) }
+  claim if fails Failed(failure) {
+    @task_count > first
+      and failure.task?.number == @task_count - 1
+      and @latest_ended_with(:failed(failure.reason))
+      and (@task_count == first + tries or (@is_canceled and @is_cancelable))
+  }
+
+  // A failure is never passed off as a cancel, unless that woke the run from the pause.
+  claim if fails Canceled(_) and @task_count > first {
+    @latest_ended_with(:canceled) or @was_woken_by(:cancel)
+  }
+
+  for made in 1..tries {
+    invariant @task_count == first + made - 1
+    invariant @follows(old self)
+    invariant made == 1 or not (@is_canceled and @is_cancelable)
+    invariant made == 1 or has_paused(@history.events, @task_count - 1, pause, @cursor - 1)
+    invariant every position, event in @history.events {
+      if old @cursor <= position < @cursor and event.fact is :decided(:start_step(task, _)) {
+        first <= task < @task_count
+          and (task == first or has_paused(@history.events, task - 1, pause, position))
+      }
+    }
+
     return @step(step) catch Failed(failure) {
       // The sleep would fail with Canceled, and hide how the try that it was stopping ended.
       if @is_canceled and @is_cancelable { fail failure }
@@ -355,6 +450,15 @@ pub fn Flow.all(edit self, tasks: [Task]) -> List<Result> fails Suspended | Canc
     }
   }
 
+  // It only raises Canceled for a task that really was.
+  claim if fails Canceled(_) {
+    any task in tasks { ended_with(@history.events, task, :canceled) }
+  }
+
+  // It only waits, and raises a failure when the run wakes to the last task in the list.
+  claim @has_started_nothing(old self)
+  claim if fails Failed(_) and tasks.last() is some(last) { @was_woken_by(:task(last.number)) }
+
   outcomes = @settle(tasks)
   for index, task in tasks {
     if outcomes[index] is :failed(reason) { fail Failed { reason, task } }
@@ -375,13 +479,24 @@ pub fn Flow.settle(edit self, tasks: [Task]) -> List<Outcome<Result>> fails Susp
       and every index, task in tasks { ended_with(@history.events, task, result[index]) }
   }
 
+  // It only waits, and returns when the run wakes to the last task in the list.
+  claim @has_started_nothing(old self)
+  claim if succeeds and tasks.last() is some(last) { @was_woken_by(:task(last.number)) }
+
   var is_stopping = false
   for index, task in tasks {
+    invariant @follows(old self) and @has_started_nothing(old self)
+    invariant index == 0 or @was_woken_by(:task(tasks[index - 1].number))
+
     wait = Wait { tasks: [task.number] }
     if not is_stopping {
       _ = @wait_for(wait) catch Canceled(_) {
         is_stopping = true
-        for rest in tasks[index..] { @cancel(rest) }
+        for rest in tasks[index..] {
+          invariant @follows(old self) and @has_started_nothing(old self)
+
+          @cancel(rest)
+        }
       }
     }
 
@@ -399,6 +514,19 @@ pub fn Flow.cancel(edit self, task: Task) fails Suspended {
 }
 
 pub fn Flow.sleep(edit self, duration: Duration) fails Suspended | Canceled {
+  // It only waits, and only a cancel cuts it short.
+  claim @has_started_nothing(old self)
+  claim if succeeds {
+    @was_woken_by(:deadline)
+      and @cursor > old @cursor
+      and @now >= old @now + duration
+      and not (@is_canceled and @is_cancelable)
+  }
+
+  claim if fails Canceled(_) {
+    (old @is_canceled and @is_cancelable) or @was_woken_by(:cancel)
+  }
+
   @sleep_until(@now + duration)
 }
 

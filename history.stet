@@ -88,6 +88,13 @@ internal type History<Step: Owned + Copy, Result: Owned + Copy, Signal: Owned + 
     }
   }
 
+  // A task only wakes a run once it has ended.
+  claim every position, event in @events {
+    if event.fact is :decided(:wake(:task(task))) {
+      task < @tasks.size and @tasks[task].ended is some(ending) and ending < position
+    }
+  }
+
   // The indexes have every event that they should.
   claim every position, event in @events {
     match event.fact {
