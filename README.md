@@ -139,50 +139,61 @@ To add a step, put it under `if flow.version("fraud check") >= 1 { … }`. Runs 
 `advance` and `resume` replay every run that wasn't terminated, settled or not. So once its path is dropped, use `keep` for a settled run. With `advance`, a late signal, a repeated input or an old timer gets a `Mismatch`, and so does a parent that asks again for an outcome that a crash lost.
 
 ## What's proved, and what's tested
-The proofs are made with steps, results and signals that are texts, Ints and the demo's types. They're about calls that end, so they don't rule out a panic.
+The proofs hold for any stored events, inputs and time, and any sequence of calls on `flow`, whether or not the workflow catches their failures. They share these limits:
+- They say what a turn holds if there is one. That a sound history loads, that valid inputs are accepted and that unchanged code never gets a `Mismatch` are only tested. Nor do they rule out a panic.
+- The rules about whole turns are proved with texts as the steps, results and signals (in proved.stet). The others are also proved with Ints and the demo's types.
+- Sleeps and pauses are proved by the run's own clock, `flow.now`. That waking doesn't put this clock ahead of the host's is only tested.
 
-**Proved of `advance` and `resume`,** for any stored events, inputs and time. proved.stet shows these at texts, for any sequence of calls on `flow`, whether or not the workflow catches their failures.
-- A turn only adds events after the stored ones. A task that the inputs end has ended in that history.
-- A run receives nothing but the inputs that it was given, with their values and at the time of the call, or the run's own time if that's later.
-- No turn leaves a run waiting for a time that has come.
-- Its commands are exactly those that the history calls for: the new ones from `advance`, and all that are still needed from `resume`. That covers running and stopping steps, starting and canceling children, telling a parent the outcome, and `wake_at`. None is given twice in a turn.
-- So a step that has ended is never issued, and after a crash every other one is run, or stopped if it was canceled. Each has the key and the step that the history recorded.
-- `outcome` and `is_settled` agree with the history.
+**Proved of every turn,** from `advance`, `resume`, `keep` or `terminate`:
+- It only adds events after the stored ones, and its `outcome` and `is_settled` agree with the history.
+- It never runs or stops a step that has ended, and gives no command twice.
 
-**Proved of `keep`,** for any stored events, inputs and time.
-- It refuses and records just what `advance` does before it runs the workflow. Each new event is one of the inputs, dated as above, so nothing is decided.
-- A task that the inputs end has ended in the history, so no later turn issues it.
-- Its only command is a finished child's outcome, given once, and exactly when the inputs start that child again.
-- `outcome` and `is_settled` agree with the history.
+**Proved of inputs,** to `advance` or `keep`:
+- A run receives nothing but the inputs that it was given, with their values. Each is dated at the call's `now`, or at the run's own time if that's later.
+- If an input says that a task has ended, the history has an ending for that task. That signals and cancels are recorded too, and that inputs keep their order, is only tested.
 
-**Proved of `terminate`,** for any stored events, reason and time.
-- It only refuses a history that doesn't load. An unfinished run ends as failed with that reason, by one event. A run that has ended gets no event, and keeps its outcome.
+**Proved of `advance` and `resume`:**
+- Their commands are exactly those that the history calls for: the new ones from `advance`, and all that are still needed from `resume`. That covers running and stopping steps, starting and canceling children, telling a parent the outcome, and `wake_at`.
+- So after a crash, every step that hasn't ended is run, or stopped if it was canceled. Each has the key and the step that the history recorded.
+- Neither leaves a run waiting for a time that has come.
+
+**Proved of `keep`:**
+- It refuses and records the same inputs as `advance`, and decides nothing.
+- Its only command is a finished child's outcome, which it gives exactly when the inputs start that child again.
+
+**Proved of `terminate`:**
+- It only refuses a history that doesn't load. An unfinished run ends as failed with the given reason, by one event. A run that has ended gets no event, and keeps its outcome.
 - Its commands are exactly those that are still needed, as for `resume`. It runs no step, sets no timer and starts no child without canceling it. A child always tells its parent.
-- `outcome` and `is_settled` agree with the history.
 - Afterward, whatever the code does, `advance`, `resume` and `keep` decide nothing, start nothing and give the same outcome. `resume` succeeds if the history loads, and `advance` if `keep` would. A child tells its parent again when it's resumed, or when the parent asks.
 
-**Proved of the replay:**
-- Nothing new is decided until the replay has passed every recorded decision. When the code starts or cancels a task, waits or finishes, that has to match the next recorded decision. The first that doesn't is the `Mismatch`, and then there's no turn, whatever the workflow does next.
-- A wait whose end is recorded ends in the same way, at the same `flow.now`, and `select` returns that winner.
-- When a wait is first decided, it goes to the earliest of its tasks, the unread signals that it accepts and a cancel that it listens for, if that came in time. Otherwise it goes to the deadline, once that has come. `sleep_until` never returns early.
-- What `settle` returns is how each task really ended, even in a canceled run. So is the outcome of a task that wins a `select` or a `race`, and each result that `all` returns.
+**Proved of the replay.** A call on `flow` is made of *decisions*, such as starting a task, canceling one or waiting. It's only tested that each call makes the right ones: that it uses the step, tasks, deadline and test for signals that you gave it, listens for a cancel when it should, and cancels the right tasks.
+- Nothing new is decided until the replay has passed every recorded decision. Until then, each start, cancel, wait or finish has to match the next recorded decision. The first that doesn't is the `Mismatch`, and then there's no turn, whatever the workflow does next.
+- A wait whose end is recorded ends in the same way, at the same `flow.now`.
+- Any other wait goes to whichever came first: one of its tasks, an unread signal that it accepts, or a cancel that it listens for. If none came in time, it goes to the deadline, once that has come.
+- No two keys have the same `id()`, and `:start` never accepts one as a run's id.
+
+**Proved of the calls on `flow`:**
+- `sleep` and `sleep_until` never return early.
+- `select` returns the recorded winner. That `race` does is only tested, whether or not the run is canceled.
+- `settle` returns how each task really ended, even in a canceled run, and `all` returns their real results. A task that wins a `select` or a `race` comes with its real outcome.
 - `all` only raises `Failed` once every task has ended, and for the first in its list that failed, with that task's reason. Neither `all` nor `race` raises `Canceled` if one of its tasks failed.
-- `step` returns its own task's result, or raises that task's failure.
-- `retry` makes no more tries than it's given. Each but the first starts only once the one before has failed, and, by the run's own clock, at least the pause after the run woke to that.
-- `retry` returns its latest try's result, or raises that try's failure, which it only does with tries left if the run is canceled. Once it has made a try, it only raises `Canceled` if its latest was reported as canceled, or a cancel ended its latest wait.
-- `version` gives a run that's past that point its marker's version, or 0 if it has none, and adds nothing to its history. Any other run gets the newest. Asking again gives the same answer.
-- No new step, child's start or outcome gets past the check that it can be read back, wherever it is in a turn.
-- No two keys have the same `id()`, and none is an id that a host can give a run.
+- A result or a `Failed` from `step` is its own task's. From `retry`, it's the latest try's.
+- `retry` makes no more tries than it's given. It only starts another after the last has failed, the run has woken to that, and the whole pause has passed.
+- `retry` only raises `Failed` with tries left if `flow.is_canceled`. Once it has made a try, it only raises `Canceled` if its latest try was reported as canceled, or a cancel ended its wait.
+- `version` gives a run that's past that point its marker's version, or 0 if it has none there, and adds nothing to its history. Any other run gets the newest. Asking again gives the same answer.
 
-**Checked on every call:** that the stored events are in order and fit together, that each new step, result and signal can be read back from its JSON, that only a wait or a mismatch suspends a workflow, and that `settle` has waited for all of its tasks.
+**Checked on every call:**
+- The stored events are in order and fit together.
+- Each new step, result and signal can be read back from its JSON. It's proved that none of a workflow's steps, children's starts or outcomes skips this check. The check itself is only tested.
+- Only a wait or a mismatch suspends a workflow, and `settle` has waited for all of its tasks.
 
-**Only tested:**
-- That a sound history loads, that valid inputs are accepted and signals and cancels are recorded, that a result or a failure is refused for a canceled task, that inputs keep their order, and that unchanged code never departs from its own history. The proofs say what a turn holds, and not that there is one.
-- Which decisions each call on `flow` asks for, and whether its wait listens for signals and a cancel. That includes what `race` and a cancel stop, `uncancelable` and `retire_version`.
-- That each try of `retry` is the step that it was given, that a pause is no longer than was asked, that a cancel ends the retrying, that a crash neither uses up a try nor starts a stored pause again, and that it can take a plain step's place.
-- What `child`, `wait` and `receive` hand back, which task wins a canceled run's race, `unread_signals`, that the outcome which is recorded is the workflow's (including a failure's reason), that a wake isn't dated later than the host's time (which would let a timer go off early), that a `Mismatch` reaches the host unchanged, the wording of reports, and the JSON of events.
-- That a run resumes when JSON loses part of an input, such as a skipped field, and that a step or an outcome which loses a part is handed out without it from the first time.
-- That keeping inputs and then advancing gives the same events and commands as advancing with them.
-- That parents and children work together, and that a replay's time stays in step with its history.
+**Also only tested:**
+- **Canceling:** that `flow.is_canceled` is only set by a cancel, what `uncancelable` protects, and that a result or a failure is refused for a task that was reported as canceled.
+- **Retrying:** that a pause is no longer than was asked, that a cancel ends the retrying, that a crash neither uses up a try nor starts a stored pause again, and that `retry` can take a plain step's place.
+- **Other calls:** what `child`, `wait`, `receive` and `receive_until` return, and what `retire_version` accepts.
+- **What the host is told:** that the recorded outcome is the workflow's (including a failure's reason), `unread_signals`, that a `Mismatch` arrives unchanged, and the wording of reports.
+- **JSON:** how events are written, that a run resumes when JSON loses part of an input, such as a skipped field, and that a step or an outcome is handed out without that part from the first time.
+- **Keeping:** that keeping inputs and then advancing gives the same events and commands as advancing with them.
+- **Whole systems:** that parents and children work together, and that a replay's time grows in step with its history.
 
 Besides examples, generated workflows are resumed from every point of their histories, and each of their waits is judged by a plain search. They're also changed twice under a marker, and run with three generations of children on a host that crashes in the middle of writes. Their tasks fail and are retried, and they're terminated at any point. The demo's shop is run by several such hosts at once, while an operator terminates its shipping.
