@@ -7,7 +7,7 @@ I found one small bug, and no lost data, panic or slow replay.
 - README.md's example in a new project that adds the package, and the demo.
 - `retry` with zero, negative and extreme pauses, the most tries, a cancel that comes with a failure or after a deadline, and in a child.
 - Canceled children, a late result after a failure, a race in which everything ties, a write cut short, and markers that are in loops, retired or rolled back.
-- 33 odd values, each as a start, a step, a result, a signal and an outcome, with a resume after every turn. They included NaN, none, extreme times, a NUL and RawJson of 100,000 levels. A recursive signal is stored up to 255 levels deep, and cleanly refused beyond that.
+- 36 odd values, each as a start, a step, a result, a signal and an outcome, with a resume after every turn. They included NaN, none, extreme times, a NUL and RawJson of 100,000 levels. A recursive signal is stored up to 255 levels deep, and cleanly refused beyond that.
 - Taking 20,000 signals of about 1 KB past 20,000 unwanted ones. That takes 1 s to decide and 0.1 s to replay, in line with NOTES.md.
 
 ### Bug: `sleep(0s)` can miss a cancel that's already stored
