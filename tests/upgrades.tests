@@ -116,3 +116,106 @@ test "inputs and commands are written without versions" {
   command: durable.Command<Step<Order>, Order, Order> = :run_step(key(0), :charge(in_cents))
   expect json.encode(command) == `{"run_step":[{"run":"run","task":0},{"charge":{"price":2500}}]}`
 }
+
+// Release 3 has its prices in tenths of a cent. Its copy of release 2's order has the bound that
+// the upgrade needs.
+data Mills { price: Int }
+
+Mills is Json {
+  version = 3
+  fn upgrade(take old: MillsV2) -> Mills { Mills { price: old.price * 10 } }
+}
+
+data MillsV2 { price: Int where 0 <= it <= 100_000_000 }
+
+MillsV2 is Json {
+  version = 2
+  fn upgrade(take old: OrderV1) -> MillsV2 { MillsV2 { price: old.price * 100 } }
+}
+
+// Passes each order that it's given on to a step or a child, until one of those is canceled.
+fn relay<O: Owned + Copy + Equal + Json>(edit flow: Flow<O>, step: Step<O>) -> O {
+  :fulfil(first) = step else never
+  var latest = first, is_child = false
+  loop {
+    task = if is_child {
+      flow.start_child(:fulfil(latest))
+    } else {
+      flow.start_step(:charge(latest))
+    }
+
+    is_child = not is_child
+    latest = match flow.race([task], accepts: _ => true) {
+      :task(_, :done(order)) | :signal(order) => order
+      else => return latest
+    }
+  }
+}
+
+type Release = Int where 1 <= it <= 3
+type News = result(Dollars) | signal(Dollars) | stop
+
+// A deploy may skip a release, and a host may write all of a run's events again.
+data Visit { release: Release, news: News, rewrites: Bool }
+type Visits = List<Visit> where it.size <= 8
+data Life { is_child: Bool, price: Dollars, visits: Visits }
+
+fn Storage.visit<O: Owned + Copy + Equal + Json>(
+  edit self,
+  life: Life,
+  index: Size,
+  order_of: fn(Dollars) -> O,
+) {
+  history = @load<O>()
+  visit = life.visits[index]
+  if visit.rewrites {
+    @rows.clear()
+    @append(history)
+  }
+
+  run = if life.is_child { key(0).id() } else { "run" }
+  step: Step<O> = :fulfil(order_of(life.price))
+  start: Input<O> = if life.is_child { :start_child(key(0), step) } else { :start(run, step) }
+  started = history + durable.advance(history, [start], hour(10), relay).events
+  latest = durable.Key {
+    run,
+    task: started.count(event => event.fact is :decided(:start_step(_, _) | :start_child(_, _)))
+      - 1,
+  }
+
+  input: Input<O> = match visit.news {
+    :result(price) => :ended(latest, :done(order_of(price)))
+    :signal(price) => :signal("{index}", order_of(price))
+    :stop => :ended(latest, :canceled)
+  }
+
+  // A result for a task that was stopped is refused, in any release.
+  turn = durable.advance(started, [input], hour(10), relay) catch durable.BadInput(_) { return }
+  @append(started[history.size..] + turn.events)
+}
+
+// The history as the newest release reads it, if no release before `oldest` had the run.
+fn history_of(life: Life, oldest: Release, is_wrapped: Bool) -> List<Event<Mills>> {
+  var storage = Storage { is_wrapped }, release = oldest
+  for index, visit in life.visits {
+    release = max(release, visit.release)
+    match release {
+      1 => storage.visit(life, index, price => OrderV1 { price }) catch e { panic("{e}") }
+      2 => storage.visit(life, index, price => Order { price: price * 100 }) catch e {
+        panic("{e}")
+      }
+      else => storage.visit(life, index, price => Mills { price: price * 1000 }) catch e {
+        panic("{e}")
+      }
+    }
+  }
+
+  storage.load<Mills>()
+}
+
+test "whichever releases stored a run, it has the history that the newest would have made" (
+  life: Life,
+  is_wrapped: Bool,
+) {
+  expect history_of(life, oldest: 1, is_wrapped) == history_of(life, oldest: 3, is_wrapped)
+}
