@@ -31,6 +31,8 @@
 13. `retry` makes no more tries than it's given, has one at most open at a time, and starts none
     before its pause is over.
 14. A crash neither uses up a try nor starts a stored pause again.
+15. A stored value keeps its meaning across an upgrade of its type, and is never upgraded twice. One
+    that's stored with no version counts as the first.
 
 ## Other rules
 - An input arrives at the `now` of the call that gives it.

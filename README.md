@@ -138,6 +138,27 @@ To add a step, put it under `if flow.version("fraud check") >= 1 { … }`. Runs 
 
 `advance` and `resume` replay every run that wasn't terminated, settled or not. So once its path is dropped, use `keep` for a settled run. With `advance`, a late signal, a repeated input or an old timer gets a `Mismatch`, and so does a parent that asks again for an outcome that a crash lost.
 
+## Changing a stored type
+An event is a saved type. `json.encode(event)` records the version of each of your records in it, and `json.decode` upgrades the old ones, whether they're in a start, a step, a result, a signal or an outcome. So run `stet accept` for each release, and `stet check` will refuse a change that couldn't read your histories. Store each event by itself, in a list, or in a record of yours that says `is_saved = true`. **Inside any other record, versions are neither written nor upgraded.**
+
+To change a field's unit or meaning, give its record a new version and an upgrade, as `stet doc HOW.migrate` says:
+
+```stet
+data Order { cents: Int }
+Order is Json {
+  version = 2
+  fn upgrade(take old: OrderV1) -> Order { Order { cents: old.price * 100 } }
+}
+
+// The order as the last release had it, in dollars.
+data OrderV1 is Json { price: Int where 0 <= it <= 1_000_000 }
+```
+
+Keep the old type for as long as any history has it, and stop the old release's hosts first, since they can't read the new version. Only records have versions. If the price was copied into a step as a plain number, as in `:charge(25)`, that isn't upgraded, and code that now asks for 2500 gets a `Mismatch`.
+
+- **A stored value with no version counts as the first version.** Earlier releases of this package wrote none, except inside a saved record of yours. So if a type was already past its first version when such an event was stored, the value would be upgraded again, or wouldn't load. Rewrite those events once, with the types that wrote them and before any host loads them: decode each inside a record that isn't saved, which takes its values for the current version, and store `json.encode(event)`. That can't mend a history that has unmarked values of two versions, since nothing tells them apart.
+- **Inputs and commands are written without versions,** and are read as the current one. A price of 25 dollars that's queued across the change would be read as 25 cents, or not at all. So empty those queues before you deploy, or put each entry in a saved record of your own from the start. Queued commands can also be dropped, if you then `resume` as after a crash. Workers and senders have to change along with the hosts.
+
 ## What's proved, and what's tested
 The proofs hold for any stored events, inputs and time, and any sequence of calls on `flow`, whether or not the workflow catches their failures. They share these limits:
 - They say what a turn holds if there is one. That a sound history loads, that valid inputs are accepted and that unchanged code never gets a `Mismatch` are only tested. Nor do they rule out a panic.
@@ -192,7 +213,7 @@ The proofs hold for any stored events, inputs and time, and any sequence of call
 - **Retrying:** that a pause is no longer than was asked, that a cancel ends the retrying, that a crash neither uses up a try nor starts a stored pause again, and that `retry` can take a plain step's place.
 - **Other calls:** what `child`, `wait`, `receive` and `receive_until` return, and what `retire_version` accepts.
 - **What the host is told:** that the recorded outcome is the workflow's (including a failure's reason), `unread_signals`, that a `Mismatch` arrives unchanged, and the wording of reports.
-- **JSON:** how events are written, that a run resumes when JSON loses part of an input, such as a skipped field, and that a step or an outcome is handed out without that part from the first time.
+- **JSON:** how events are written, that stored values are upgraded exactly once, that a run resumes when JSON loses part of an input, such as a skipped field, and that a step or an outcome is handed out without that part from the first time.
 - **Keeping:** that keeping inputs and then advancing gives the same events and commands as advancing with them.
 - **Whole systems:** that parents and children work together, and that a replay's time grows in step with its history.
 

@@ -192,7 +192,8 @@ pub data Event<Step, Result, Signal> {
   fact: Fact<Step, Result, Signal>,
 }
 
-pub Event<Step: Json, Result: Json, Sent: Json> is Json
+// Being saved makes an event record the versions of the user's values, and upgrade them when read.
+pub Event<Step: Json, Result: Json, Sent: Json> is Json { is_saved = true }
 
 // A value that holds a NaN, or a field that JSON skips, doesn't equal its own stored copy. So two
 // values also count as the same if they're stored alike.

@@ -117,6 +117,26 @@ test "inputs and commands are written without versions" {
   expect json.encode(command) == `{"run_step":[{"run":"run","task":0},{"charge":{"price":2500}}]}`
 }
 
+data Unsaved is Json { event: Event<Order> }
+
+test "a value with no version counts as the first, unless its event is rewritten as README.md says" {
+  row = `{"position":0,"at":"1970-01-01T10:00:00.000Z","fact":{"received":{"start":["run",{"fulfil":{"price":2500}}]}}}`
+  expect json.decode<Event<Order>>(row).fact
+    == :received(:start("run", :fulfil(Order { price: 250_000 })))
+
+  rewritten = json.encode(json.decode<Unsaved>("\{\"event\":{row}}").event)
+  expect json.decode<Event<Order>>(rewritten).fact == :received(:start("run", :fulfil(in_cents)))
+}
+
+data Queued<O> { input: Input<O> }
+Queued<O: Json> is Json { is_saved = true }
+
+test "a queued input is only upgraded if it's in a saved record" {
+  input: Input<OrderV1> = :signal("go", in_dollars)
+  expect json.decode<Input<Order>>(json.encode(input)) == :signal("go", Order { price: 25 })
+  expect json.decode<Queued<Order>>(json.encode(Queued { input })).input == :signal("go", in_cents)
+}
+
 // Release 3 has its prices in tenths of a cent. Its copy of release 2's order has the bound that
 // the upgrade needs.
 data Mills { price: Int }
