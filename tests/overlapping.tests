@@ -1,0 +1,76 @@
+// Several hosts that write to one run at the same time, each doing as "Writing a host" says.
+
+import durable
+import ./generated { Workflow }
+import ./helpers { Event, Flow, Input, Turn, key, signal, start }
+
+type Command = durable.Command<Text, Text, Text>
+type Call = advance(List<Input>) | keep(List<Input>) | resume | terminate
+
+// The calls that a host has yet to make, and the part of the first one's turn that isn't stored.
+data Host { calls: List<Call> = [], turn: Turn? = none }
+
+data Cluster {
+  stores_whole_turns: Bool,
+  now: Moment = Moment.epoch(),
+  history: List<Event> = [],
+  hosts: [Host; 3] = [Host {}, Host {}, Host {}],
+  handed_out: List<Command> = [],
+}
+
+fn Cluster.make(self, call: Call, workflow: Workflow) -> Turn {
+  match call {
+    :advance(inputs) => durable.advance(@history, inputs, @now, workflow)
+    :keep(inputs) => durable.keep(@history, inputs, @now)
+    :resume => durable.resume(@history, @now, workflow)
+    :terminate => durable.terminate(@history, "stuck", @now)
+  }
+}
+
+// Has a host do one thing: make a call, write to storage or carry out a stored turn's commands.
+fn Cluster.work(edit self, index: Size, workflow: Workflow) {
+  call = copy @hosts[index].calls.first() else return
+  var turn = @hosts[index].turn.take() else {
+    @hosts[index].turn = @make(call, workflow)
+    return
+  }
+
+  edit host = @hosts[index]
+  if turn.events.is_empty() {
+    @handed_out.extend(turn.commands)
+    _ = host.calls.remove(0)
+    if call is :keep(_) and not turn.is_settled { host.calls.push(:advance([])) }
+  } else if turn.events[0].position == @history.size {
+    rest = turn.events.split_off(if @stores_whole_turns { turn.events.size } else { 1 })
+    @history.extend(replace(edit turn.events, rest))
+    host.turn = turn
+  }
+
+  // Otherwise the write has clashed. The turn is dropped, and the call is made again.
+}
+
+fn Cluster.finish(edit self, index: Size, workflow: Workflow) {
+  while not @hosts[index].calls.is_empty() { @work(index, workflow) }
+}
+
+fn charge(edit flow: Flow, _cake: Text) -> Text { flow.step("charge") }
+
+test "a step is run although the host that stored it clashed later in that turn" {
+  var cluster = Cluster { stores_whole_turns: false }
+  cluster.hosts[0].calls = [:advance([start()])]
+  for _ in 0..3 { cluster.work(0, charge) }
+  expect cluster.history.size == 2
+
+  cluster.hosts[1].calls = [:advance([signal("hello")])]
+  cluster.finish(1, charge)
+  expect cluster.history.size == 4
+  cluster.finish(0, charge)
+
+  expect cluster.handed_out.has(:run_step(key(0), "charge"))
+  expect cluster.history.map(event => event.fact) == [
+    :received(start()),
+    :decided(:start_step(0, "charge")),
+    :received(signal("hello")),
+    :decided(:wait(durable.Wait { tasks: [0] })),
+  ]
+}
