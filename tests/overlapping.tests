@@ -1,7 +1,8 @@
 // Several hosts that write to one run at the same time, each doing as "Writing a host" says.
 
 import durable
-import ./generated { Workflow }
+import random
+import ./generated { Lines, Workflow, interpret, open_tasks }
 import ./helpers { Event, Flow, Input, Turn, key, signal, start }
 
 type Command = durable.Command<Text, Text, Text>
@@ -73,4 +74,57 @@ test "a step is run although the host that stored it clashed later in that turn"
     :received(signal("hello")),
     :decided(:wait(durable.Wait { tasks: [0] })),
   ]
+}
+
+// Something that a host might be asked to do. It may be the first that the run hears of.
+fn Cluster.errand(self, edit rng: random.Rng, first: Input) -> Call {
+  if not @history.is_empty() {
+    if rng.below(8) == 0 { return :resume }
+    if rng.below(40) == 0 { return :terminate }
+  }
+
+  run = if first is :start_child(own, _) { own.id() } else { "run" }
+  var inputs: List<Input> = if @history.is_empty() or rng.below(4) == 0 { [first] } else { [] }
+  for task in open_tasks(@history) {
+    if rng.below(2) == 0 {
+      outcome: durable.Outcome<Text> = if rng.below(3) == 0 { :failed("no") } else { :done("yes") }
+      inputs.push(:ended(durable.Key { run, task }, outcome))
+    }
+  }
+
+  if rng.below(3) == 0 { inputs.push(signal("red {rng.below(100)}")) }
+  if rng.below(15) == 0 { inputs.push(:cancel) }
+  if rng.below(3) == 0 { :keep(inputs) } else { :advance(inputs) }
+}
+
+// Once every host has finished, the run has nothing left to decide, and needs no other command.
+fn Cluster.expect_nothing_lost(self, workflow: Workflow) {
+  latest = @history.last() else return
+  turn = durable.resume(@history, latest.at, workflow)
+  expect turn.events.is_empty()
+  for command in turn.commands { expect @handed_out.has(command) }
+}
+
+fn Cluster.overlap(edit self, edit rng: random.Rng, first: Input, workflow: Workflow) {
+  for index in 0..@hosts.size { @hosts[index].calls = [@errand(edit rng, first)] }
+  while @hosts.any(host => not host.calls.is_empty()) {
+    index = rng.below(@hosts.size)
+    for _ in 0..=rng.below(4) { @work(index, workflow) }
+    if rng.below(20) == 0 { @now += 1h }
+  }
+
+  @expect_nothing_lost(workflow)
+}
+
+test "however the hosts' writes overlap, they're given every command that's needed" (
+  lines: Lines,
+  stores_whole_turns: Bool,
+  is_child: Bool,
+  seed: u32,
+) {
+  var cluster = Cluster { stores_whole_turns }, rng = random.new(seed)
+  first: Input = if is_child { :start_child(key(0), "cake") } else { start() }
+  for _ in 0..6 {
+    cluster.overlap(edit rng, first, (edit flow, _) => interpret(edit flow, lines))
+  }
 }
