@@ -33,6 +33,7 @@
 14. A crash neither uses up a try nor starts a stored pause again.
 15. A stored value keeps its meaning across an upgrade of its type, and is never upgraded twice. One
     that's stored with no version counts as the first.
+16. Hosts that follow README.md are given every command that's needed, however their writes overlap.
 
 ## Other rules
 - An input arrives at the `now` of the call that gives it.

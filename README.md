@@ -91,9 +91,11 @@ demo/ is a fuller start: a shop's order fulfilment, with a child workflow, retri
 ## Writing a host
 Call `advance(history, inputs, now, workflow)` whenever something happens to a run. The inputs are `:start(id, step)`, `:ended(key, outcome)`, `:signal(id, signal)` and `:cancel`, and repeating one is harmless.
 
-1. **Append `turn.events`,** but only if nobody else has appended since you loaded the history. A primary key of the run and `event.position` does that. If somebody has, drop the turn and call again. Events, inputs and commands are all `Json`.
-2. **Then carry out `turn.commands`.**
-3. **After a crash,** or a write whose fate you don't know, call `resume` for each run that wasn't `is_settled`, and treat its turn the same way. `advance` returns just the new commands, and `resume` returns all that are still needed. If inputs were queued during an outage, `keep` those first, as below.
+1. **Append `turn.events`,** but only if nobody else has appended since you loaded the history. A primary key of the run and `event.position` detects such a clash. Events, inputs and commands are all `Json`.
+   - **If your storage can append a whole turn or nothing,** as in one transaction, do that. On a clash, drop the turn, load the history again and repeat the same call, until its turn is stored.
+   - **If it can't,** insert the events in order, each once the one before is stored, and stop at the first clash. Leave the rows that went in, drop the turn and repeat the same call, until one of its turns is stored whole. **Then call `resume`,** unless that turn `is_settled`, and repeat that too until its turn is stored. The rows that you left may have started a step, and no later `advance` will give its command.
+2. **Once the whole turn is stored, carry out `turn.commands`.**
+3. **After a crash,** or a write that fails in another way or whose fate you don't know, give again any inputs whose turn wasn't known to be stored. Call `resume` for each run that wasn't `is_settled`, and treat its turn the same way. `advance` returns just the new commands, and `resume` returns all that are still needed. If inputs were queued during an outage, `keep` those first, as below.
 
 | Command | What to do |
 |-|-|
@@ -215,6 +217,6 @@ The proofs hold for any stored events, inputs and time, and any sequence of call
 - **What the host is told:** that the recorded outcome is the workflow's (including a failure's reason), `unread_signals`, that a `Mismatch` arrives unchanged, and the wording of reports.
 - **JSON:** how events are written, that stored values are upgraded exactly once, that a run resumes when JSON loses part of an input, such as a skipped field, and that a step or an outcome is handed out without that part from the first time.
 - **Keeping:** that keeping inputs and then advancing gives the same events and commands as advancing with them.
-- **Whole systems:** that parents and children work together, and that a replay's time grows in step with its history.
+- **Whole systems:** that hosts which follow "Writing a host" lose no command however their writes overlap, that parents and children work together, and that a replay's time grows in step with its history.
 
-Besides examples, generated workflows are resumed from every point of their histories, and each of their waits is judged by a plain search. They're also changed twice under a marker, and run with three generations of children on a host that crashes in the middle of writes. Their tasks fail and are retried, and they're terminated at any point. The demo's shop is run by several such hosts at once, while an operator terminates its shipping.
+Besides examples, generated workflows are resumed from every point of their histories, and each of their waits is judged by a plain search. They're also changed twice under a marker, and run with three generations of children on a host that crashes in the middle of writes. Their tasks fail and are retried, and they're terminated at any point. Three hosts write to one of them at once, both a turn and a row at a time. The demo's shop is run by several crashing hosts at once, while an operator terminates its shipping.

@@ -59,6 +59,7 @@ BadInput is Shown {
 // What one call has decided. Store the events first, and only then carry out the commands.
 pub data Turn<Step, Result, Signal> {
   // Append these only if the history is still as long as it was, which is their first position.
+  // If only some of them go in, a later `resume` has to give the commands that those call for.
   events: List<Event<Step, Result, Signal>>,
   commands: List<Command<Step, Result, Signal>>,
   outcome: Outcome<Result>?,  // It's none until the run has finished or been terminated.

@@ -26,24 +26,50 @@ fn Host.load(self, run: Str) -> List<Event> {
   rows.map(row => json.decode<Event>(row))
 }
 
-fn Host.give(edit self, run: Str, inputs: [Input]) {
-  @commit(run, durable.advance(@load(run), inputs, @now, workflow))
+fn Host.advance(self, run: Str, inputs: [Input]) -> Turn {
+  durable.advance(@load(run), inputs, @now, workflow)
 }
 
-// The events are stored first. With several hosts, make (run, event.position) the primary key, and
-// if an insert clashes, drop the turn and give the inputs again.
-fn Host.commit(edit self, run: Str, turn: Turn) {
-  for event in turn.events { @storage.get_or_insert(run, []).push(json.encode(event)) }
+fn Host.give(edit self, run: Str, inputs: [Input]) {
+  @see_through(run, inputs, @advance(run, inputs))
+}
+
+// Stores the turn that the inputs led to, even if other hosts are writing to the run.
+fn Host.see_through(edit self, run: Str, inputs: [Input], turn: Turn) {
+  if @commit(run, turn) { return }
+  while not @commit(run, @advance(run, inputs)) {}
+
+  // The rows that went in before a clash may call for commands that `advance` won't give again.
+  // Storage that appends a whole turn or nothing can do without this.
+  @resume(run)
+}
+
+fn Host.resume(edit self, run: Str) {
+  while not @commit(run, durable.resume(@load(run), @now, workflow)) {}
+}
+
+// Inserts the events in order, and only then queues the commands. At the first row that another
+// host has taken, it drops the rest of the turn and returns false. In a database, make
+// (run, event.position) the primary key, and use one transaction for the turn if you can.
+fn Host.commit(edit self, run: Str, turn: Turn) -> Bool {
+  for event in turn.events {
+    edit rows = @storage.get_or_insert(run, [])
+    if event.position < rows.size { return false }
+    rows.push(json.encode(event))
+  }
+
   for command in turn.commands { @queue.push_back((run, command)) }
   if turn.outcome is some(:done(result)) and not turn.events.is_empty() {
     @say("{run} is done: {result}")
   }
+
+  true
 }
 
 fn Host.restart(edit self) {
   @queue.clear()
   @timers.clear()
-  for run in @storage.keys() { @commit(run, durable.resume(@load(run), @now, workflow)) }
+  for run in @storage.keys() { @resume(run) }
 }
 
 fn Host.carry_out(edit self, run: Str, command: Command) {

@@ -24,3 +24,18 @@ test "a timer from an earlier turn, carried out late, doesn't put off the one th
 
   expect host.timers.get("order") == Moment.epoch() + 1h
 }
+
+test "a card is charged although another host writes in the middle of that turn" {
+  var host = Host { now: Moment.epoch(), services: Services(busy_couriers: 0) }
+  order = Order { item: "kettle", cents: 2500 }
+  inputs: List<Input> = [:start("order", :fulfil(order)), :signal("click", :confirmed)]
+  var turn = host.advance("order", inputs)
+  rest = turn.events.split_off(each(1..turn.events.size))
+  host.storage["order"] = turn.events.map(event => json.encode(event))
+
+  // The other host shares the storage, and here the queue too.
+  host.give("order", [:signal("second click", :confirmed)])
+  host.see_through("order", inputs, Turn { ..turn, events: rest })
+  with Console = FakeStdout.new() { host.work() }
+  expect host.services.effects == [:charge(2500), :book_courier("kettle")]
+}

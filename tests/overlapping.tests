@@ -28,7 +28,8 @@ fn Cluster.make(self, call: Call, workflow: Workflow) -> Turn {
   }
 }
 
-// Has a host do one thing: make a call, write to storage or carry out a stored turn's commands.
+// Has a host do one thing: make a call, write to storage or carry out a stored turn's commands. If
+// its write clashes, it drops the turn, and so will make the same call again.
 fn Cluster.work(edit self, index: Size, workflow: Workflow) {
   call = copy @hosts[index].calls.first() else return
   var turn = @hosts[index].turn.take() else {
@@ -40,14 +41,18 @@ fn Cluster.work(edit self, index: Size, workflow: Workflow) {
   if turn.events.is_empty() {
     @handed_out.extend(turn.commands)
     _ = host.calls.remove(0)
-    if call is :keep(_) and not turn.is_settled { host.calls.push(:advance([])) }
+    if turn.is_settled {
+      host.calls.clear()
+    } else if call is :keep(_) and host.calls.is_empty() {
+      host.calls.push(:advance([]))
+    }
   } else if turn.events[0].position == @history.size {
     rest = turn.events.split_off(if @stores_whole_turns { turn.events.size } else { 1 })
     @history.extend(replace(edit turn.events, rest))
     host.turn = turn
+  } else if not @stores_whole_turns and call is not :resume {
+    host.calls = [call, :resume]
   }
-
-  // Otherwise the write has clashed. The turn is dropped, and the call is made again.
 }
 
 fn Cluster.finish(edit self, index: Size, workflow: Workflow) {
