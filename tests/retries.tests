@@ -117,17 +117,61 @@ test outcome_after_cancel {
   failed(0, "busy") => :failed("busy")  // It may have had an effect, so it isn't shown as a cancel.
 }
 
-test "a cancel cuts a pause short" {
+test "a cancel cuts a pause short, and the failure before it is raised" {
   var run = pausing()
-  run.now = each(at(10, 5), at(10, 11))
+  run.now = each(at(10, 2), at(10, 5), at(10, 11))
   turn = run.give([:cancel], send)
-  expect turn.outcome == :canceled and turn.is_settled and turn.commands.is_empty()
+  expect turn.outcome == :failed("busy") and turn.is_settled and turn.commands.is_empty()
+}
+
+fn send_or_undo(edit flow: Flow, cake: Text) -> Text {
+  send(edit flow, cake) catch Failed(failure) {
+    _ = flow.uncancelable((edit inner) => inner.step("undo"))
+    "{flow.key(failure.task else never).id()}: {failure.reason}, canceled: {flow.is_canceled}"
+  }
+}
+
+test "a workflow that's canceled in a pause can undo the try that failed" {
+  var run = pausing()
+  run.now = at(10, 2)
+  expect run.give([:cancel], send_or_undo).commands == [:run_step(key(1), "undo")]
+  expect run.give([done(1, "")], send_or_undo).outcome == :done("run~0: busy, canceled: true")
+}
+
+// A run whose second try has been open since 10:11, at 10:12.
+fn trying_again() -> Run {
+  var run = pausing()
+  run.now = at(10, 11)
+  run.give([], send)
+  run.now = at(10, 12)
+  run
+}
+
+fn outcome_of_second_try(ending: Input) -> durable.Outcome<Text>? {
+  var run = trying_again()
+  expect run.give([:cancel], send).commands == [:cancel_step(key(1), "send")]
+  run.give([ending], send).outcome
+}
+
+test outcome_of_second_try {
+  stopped(1)        => :failed("busy")
+  done(1, "sent")   => :done("sent")
+  failed(1, "down") => :failed("down")
+}
+
+test "a try that's reported as canceled raises the failure of the one before, with its task" {
+  var run = trying_again()
+  is_canceled = each(false, true)
+  if is_canceled { run.give([:cancel], send_or_undo) }
+  expect run.give([stopped(1)], send_or_undo).commands == [:run_step(key(2), "undo")]
+  expect run.give([done(2, "")], send_or_undo).outcome
+    == :done("run~0: busy, canceled: {is_canceled}")
 }
 
 test "a pause of zero hears a cancel that came with the failure" {
   var run = trying()
   turn = run.give([failed(0, "busy"), :cancel], (edit flow, _) => flow.retry("send", 3, 0s))
-  expect turn.outcome == :canceled and turn.is_settled and turn.commands.is_empty()
+  expect turn.outcome == :failed("busy") and turn.is_settled and turn.commands.is_empty()
 }
 
 test "a cancel that comes after a pause's deadline stops the next try, which is the last" {

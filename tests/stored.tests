@@ -1,8 +1,8 @@
 // What outlives a release: the JSON of a stored history, and the reports that an operator reads.
 
-import durable { BadInput, DamagedHistory, NotStarted }
+import durable { BadInput, Canceled, DamagedHistory, NotStarted }
 import json
-import ./helpers { Event, Flow, Mismatch, Run, done, failed, hour, signal, start, stopped }
+import ./helpers { Event, Flow, Mismatch, Run, done, failed, hour, key, signal, start, stopped }
 
 fn everything(edit flow: Flow, cake: Text) -> Text {
   _ = flow.version("icing")
@@ -72,6 +72,49 @@ test "a termination is written as it always was" {
   run.give([start()], mix)
   expect run.terminate("stuck").events.map(event => json.encode(event))
     == [`{"position":3,"at":"1970-01-01T00:00:00.000Z","fact":{"decided":{"terminate":"stuck"}}}`]
+}
+
+// An earlier release stored these, when `retry` raised Canceled although a try had failed.
+const canceled_in_pause = [
+  `{"position":0,"at":"1970-01-01T10:00:00.000Z","fact":{"received":{"start":["run","cake"]}}}`,
+  `{"position":1,"at":"1970-01-01T10:00:00.000Z","fact":{"decided":{"start_step":[0,"send"]}}}`,
+  `{"position":2,"at":"1970-01-01T10:00:00.000Z","fact":{"decided":{"wait":{"tasks":[0]}}}}`,
+  `{"position":3,"at":"1970-01-01T10:01:00.000Z","fact":{"received":{"ended":[{"run":"run","task":0},{"failed":"busy"}]}}}`,
+  `{"position":4,"at":"1970-01-01T10:01:00.000Z","fact":{"decided":{"wake":{"task":0}}}}`,
+  `{"position":5,"at":"1970-01-01T10:01:00.000Z","fact":{"decided":{"wait":{"tasks":[],"deadline":"1970-01-01T10:11:00.000Z"}}}}`,
+  `{"position":6,"at":"1970-01-01T10:02:00.000Z","fact":{"received":"cancel"}}`,
+  `{"position":7,"at":"1970-01-01T10:02:00.000Z","fact":{"decided":{"wake":"cancel"}}}`,
+]
+
+const then_finished = [
+  `{"position":8,"at":"1970-01-01T10:02:00.000Z","fact":{"decided":{"finish":"canceled"}}}`,
+]
+
+const then_notified = [
+  `{"position":8,"at":"1970-01-01T10:02:00.000Z","fact":{"decided":{"start_step":[1,"notify"]}}}`,
+  `{"position":9,"at":"1970-01-01T10:02:00.000Z","fact":{"decided":{"wait":{"tasks":[1]}}}}`,
+]
+
+fn stored_run(rows: [Str]) -> Run {
+  Run { history: rows.map(row => json.decode<Event>(row)), now: hour(12) }
+}
+
+fn send(edit flow: Flow, _cake: Text) -> Text { flow.retry("send", 3, 10m) }
+
+fn send_or_notify(edit flow: Flow, cake: Text) -> Text {
+  send(edit flow, cake) catch Canceled(_) {
+    flow.uncancelable((edit inner) => inner.step("notify"))
+  }
+}
+
+test "a run that has acted on Canceled from a retry keeps that path" {
+  var finished = stored_run(canceled_in_pause[..] + then_finished)
+  last = finished.resume(send)
+  expect last.events.is_empty() and last.outcome == :canceled
+
+  var notifying = stored_run(canceled_in_pause[..] + then_notified)
+  turn = notifying.resume(send_or_notify)
+  expect turn.events.is_empty() and turn.commands == [:run_step(key(1), "notify")]
 }
 
 test "a refusal says what's wrong, and where" {
