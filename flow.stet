@@ -373,6 +373,11 @@ pub fn Flow.retry(edit self, take step: Step, tries: Int, pause: Duration) -> Re
     @latest_ended_with(:canceled) or @was_woken_by(:cancel)
   }
 
+  // Canceled never hides a try that failed, unless the history has already gone on from there.
+  claim if fails Canceled(_) and @is_caught_up() {
+    every number in first..@task_count { not has_failed(@history.events, Task { number }) }
+  }
+
   for made in 1..tries {
     invariant @task_count == first + made - 1
     invariant @follows(old self)

@@ -66,7 +66,7 @@ test "a try only starts if one is left, the one before has failed, and the pause
   }
 }
 
-test "a retry ends as its latest try did, unless that failed and is owed a pause" (
+test "a retry ends as its last try that wasn't stopped did, unless that's owed a pause" (
   plan: Plan,
   rounds: Rounds,
 ) {
@@ -74,16 +74,19 @@ test "a retry ends as its latest try did, unless that failed and is owed a pause
   turn = run.resume((edit flow, _) => send(edit flow, plan))
   latest = starts(run.history).size - 1
   outcome = outcome_of(run.history, latest)
+  if outcome is some(:canceled) and latest > 0 {
+    expect turn.outcome == outcome_of(run.history, latest - 1)
+    return
+  }
+
   if outcome is not some(:failed(_)) or latest + 1 == plan.tries {
     expect turn.outcome == outcome
     return
   }
 
-  ending = ending_of(run.history, latest) else never
   due = end_of_pause(run.history, latest, plan)
-  cancel = run.history.first_where(it => it.fact is :received(:cancel) and not plan.is_uncancelable)
-  if cancel is some(request) {
-    expect turn.outcome == if request.position < ending.position { outcome } else { :canceled }
+  if run.history.any(it => it.fact is :received(:cancel)) and not plan.is_uncancelable {
+    expect turn.outcome == outcome
   } else {
     expect turn.outcome is none and turn.commands == [:wake_at(due)] and run.now < due
   }

@@ -122,7 +122,10 @@ fn rightful_news(span: Span, known: [Event]) -> Text? {
   waker = try last_waker
   match line {
     :step | :undo => results_news(known, [awaited[0]])
-    :retry(_, _) if waker is not :cancel => results_news(known, [awaited[awaited.size - 1]])
+    :retry(_, _) => {
+      task = awaited.last_where(task => outcome_of(known, task) is not :canceled) else awaited[0]
+      results_news(known, [task])
+    }
     :all(_, _) => results_news(known, [awaited[0], awaited[awaited.size - 1]])
     :settle(_, _) => "{task_news(known, awaited[0])}, {task_news(known, awaited[awaited.size - 1])}"
     :race(_, _, _, _) if is_stopped(span.line, known) => {
