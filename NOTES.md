@@ -1,15 +1,12 @@
 # Notes
 
 ## Open questions
-- What should `retry` raise if its run is canceled while a try is open, and that try then fails with
-  tries left? The ticket only says that the retrying ends. It raises the failure, as a plain step
-  does, since `Canceled` would break rules 7 and 12.
-- Should a workflow hear of failed tries when a cancel cuts a pause short, or a later try is reported
-  as canceled? They may have had an effect. It gets just `Canceled`, as from any sleep or step.
+None.
 
 ## Rules that must always hold
 1. A run that resumes from any stored history, even half of one write, keeps every decision that it
-   made, including who won each race.
+   made, including who won each race. That goes for a history from an earlier release of the package
+   too, even where this one would decide otherwise.
 2. A step whose result is recorded, by `advance` or `keep`, is never issued again, whatever the code
    does.
 3. A crash loses no work: a step with no recorded ending is issued again, under the same key, and no
@@ -28,6 +25,8 @@
 11. Any unfinished run can be terminated, whatever its code does. Once that's stored it starts
     nothing more, its outcome never changes, and no crash keeps its parent from hearing.
 12. A task that failed is never shown to its workflow as canceled or done, and is never issued again.
+    Once a try has failed, `retry` raises the latest failure and never `Canceled`, except to keep
+    rule 1.
 13. `retry` makes no more tries than it's given, has one at most open at a time, and starts none
     before its pause is over.
 14. A crash neither uses up a try nor starts a stored pause again.
@@ -44,6 +43,8 @@
 - As with any sleep, a cancel that comes after a pause's deadline doesn't cut it short, even if the
   run hasn't woken yet or the pause is below zero. The next try starts, is asked at once to stop, and
   is the last.
+- Where `retry` raises a failure in place of `Canceled`, the history gets a version marker named
+  "durable: retry raises its latest failure". A workflow mustn't use that name for one of its own.
 - A step that ran twice keeps its first ending, whether that's a result or a failure, and so does a
   signal's id its first signal.
 - A result or a failure for a task that was reported as canceled is refused, since nobody would undo

@@ -85,7 +85,8 @@ demo/ is a fuller start: a shop's order fulfilment, with a child workflow, retri
 `flow.retry(step, tries: 3, pause: 10m)` runs the step, and if that fails, sleeps for the pause and runs it again. If the last try fails, it raises that try's `Failed` at once. `tries` has to be at least 1. A pause counts from when the run woke to the failure, and one of zero or less sets no timer.
 
 - **It's for steps that are safe to repeat.** Each try is a task with its own key, so `key.id()` won't show a service that it's a repeat, and a try that failed may have had an effect.
-- **Canceling the run ends the retrying,** except inside `uncancelable`. In a pause, the call fails with `Canceled`. An open try is asked to stop, and the call ends as `step` would: with its result, its `Failed` or `Canceled`. A try that's reported as canceled is always the last. So **`Canceled` from `retry` doesn't mean that the step had no effect,** since earlier tries may have failed.
+- **Canceling the run ends the retrying,** except inside `uncancelable`. An open try is asked to stop, and if it gives a result or fails anyway, the call ends with that. A try that's reported as canceled is always the last.
+- **Once a try has failed, a cancel raises the latest `Failed`,** with its task and reason, whether it cuts a pause short or stops a later try. `flow.is_canceled` says whether the run was canceled. So `Canceled` from `retry` means that no try had an effect. The exception is a run that an earlier release of this package gave `Canceled` there. If it has made a decision since, it keeps that path.
 - A try is recorded as a `step` is, and a pause as a `sleep` is. So you can change `step` to `retry` without a version marker, for runs in which that step hasn't failed.
 
 ## Writing a host
@@ -200,9 +201,10 @@ The proofs hold for any stored events, inputs and time, and any sequence of call
 - `select` returns the recorded winner. That `race` does is only tested, whether or not the run is canceled.
 - `settle` returns how each task really ended, even in a canceled run, and `all` returns their real results. A task that wins a `select` or a `race` comes with its real outcome.
 - `all` only raises `Failed` once every task has ended, and for the first in its list that failed, with that task's reason. Neither `all` nor `race` raises `Canceled` if one of its tasks failed.
-- A result or a `Failed` from `step` is its own task's. From `retry`, it's the latest try's.
+- A result or a `Failed` from `step` is its own task's. From `retry`, it's the latest try's, or the failure of the one before if the latest was reported as canceled.
 - `retry` makes no more tries than it's given. It only starts another after the last has failed, the run has woken to that, and the whole pause has passed.
-- `retry` only raises `Failed` with tries left if `flow.is_canceled`. Once it has made a try, it only raises `Canceled` if its latest try was reported as canceled, or a cancel ended its wait.
+- `retry` only raises `Failed` with tries left if `flow.is_canceled`, or its latest try was reported as canceled. Once it has made a try, it only raises `Canceled` if its latest try was reported as canceled, or a cancel ended its wait.
+- Once a try has failed, `retry` never raises `Canceled` in a run that gets there for the first time. That a replay raises the same as that first time, even if an earlier release stored it, is only tested.
 - `version` gives a run that's past that point its marker's version, or 0 if it has none there, and adds nothing to its history. Any other run gets the newest. Asking again gives the same answer.
 
 **Checked on every call:**

@@ -142,6 +142,15 @@ spec fn Flow.was_woken_by(self, waker: Waker) -> Bool {
     and @now == event.at
 }
 
+// This is the latest decision that the workflow has passed, though inputs may have come after it.
+spec fn Flow.last_decided(self, decision: Decision<Step, Result>) -> Bool {
+  any position, event in @history.events {
+    position < @cursor
+      and identical(event.fact, :decided(decision))
+      and has_no_decision(@history.events, position + 1, @cursor)
+  }
+}
+
 spec fn ended_with<Step, Result, Signal>(
   events: [Event<Step, Result, Signal>],
   task: Task,
@@ -342,7 +351,8 @@ pub fn Flow.step(edit self, take step: Step) -> Result fails Suspended | Cancele
 
 // Runs a step up to `tries` times, sleeping for the pause after each failure but the last, and
 // returns the first result. Each try has its own key, and one that failed may have had an effect,
-// so this is only for steps that are safe to repeat.
+// so this is only for steps that are safe to repeat. Once a try has failed, a cancel raises the
+// latest failure, and not Canceled.
 pub fn Flow.retry(edit self, take step: Step, tries: Int, pause: Duration) -> Result
     fails Suspended | Canceled | Failed {
   require tries >= 1
@@ -359,18 +369,24 @@ pub fn Flow.retry(edit self, take step: Step, tries: Int, pause: Duration) -> Re
     }
   }
 
-  // A result or a failure is the latest try's, and it only gives up early in a canceled run.
+  // A result is the latest try's. So is a failure, or else the one before if the latest was
+  // stopped.
   claim if succeeds { @task_count > first and @latest_ended_with(:done(result)) }
   claim if fails Failed(failure) {
-    @task_count > first
-      and failure.task?.number == @task_count - 1
-      and @latest_ended_with(:failed(failure.reason))
-      and (@task_count == first + tries or (@is_canceled and @is_cancelable))
+    failure.task is some(task)
+      and task.number >= first
+      and task.number == @task_count - (if @latest_ended_with(:canceled) { 2 } else { 1 })
+      and ended_with(@history.events, task, :failed(failure.reason))
   }
 
-  // A failure is never passed off as a cancel, unless that woke the run from the pause.
+  // It only gives up early if the run or the latest try was canceled.
+  claim if fails Failed(_) and @task_count < first + tries {
+    (@is_canceled and @is_cancelable) or @latest_ended_with(:canceled)
+  }
+
+  // It only raises Canceled for a try that was, or for a cancel that woke the run from a pause.
   claim if fails Canceled(_) and @task_count > first {
-    @latest_ended_with(:canceled) or @was_woken_by(:cancel)
+    @latest_ended_with(:canceled) or @last_decided(:wake(:cancel))
   }
 
   // Canceled never hides a try that failed, unless the history has already gone on from there.
@@ -378,11 +394,12 @@ pub fn Flow.retry(edit self, take step: Step, tries: Int, pause: Duration) -> Re
     every number in first..@task_count { not has_failed(@history.events, Task { number }) }
   }
 
+  var latest = { return @step(step) } catch Failed(failure) { failure }
   for made in 1..tries {
-    invariant @task_count == first + made - 1
+    invariant @task_count == first + made
     invariant @follows(old self)
-    invariant made == 1 or not (@is_canceled and @is_cancelable)
-    invariant made == 1 or has_paused(@history.events, @task_count - 1, pause, @cursor - 1)
+    invariant latest.task?.number == @task_count - 1 and @latest_ended_with(:failed(latest.reason))
+    invariant @was_woken_by(:task(@task_count - 1))
     invariant every position, event in @history.events {
       if old @cursor <= position < @cursor and event.fact is :decided(:start_step(task, _)) {
         first <= task < @task_count
@@ -390,15 +407,32 @@ pub fn Flow.retry(edit self, take step: Step, tries: Int, pause: Duration) -> Re
       }
     }
 
-    return @step(step) catch Failed(failure) {
-      // The sleep would fail with Canceled, and hide how the try that it was stopping ended.
-      if @is_canceled and @is_cancelable { fail failure }
+    if @is_canceled and @is_cancelable { break }
+    {
       @sleep(pause)
-      continue
+      return @step(step)
+    } catch problem {
+      match problem {
+        Failed(failure) => latest = failure
+        Canceled(_) => if @passes_marker(raises_failure) { break } else { fail problem }
+        Suspended(_) => fail problem
+      }
     }
   }
 
-  @step(step)
+  fail latest
+}
+
+// Marks where `retry` raised a failure in place of Canceled. Earlier releases raised Canceled, and
+// a history that has gone on from there without this marker has to keep that path.
+const raises_failure = "durable: retry raises its latest failure"
+
+// Whether the run has this marker here, or is here for the first time and is given it. Unlike
+// `version`, it doesn't answer for the rest of the run.
+fn Flow.passes_marker(edit self, change: Str) -> Bool fails Suspended {
+  if @is_suspended { fail Suspended {} }
+  if @next_decision() is none { @record(:version(change, 1)) }
+  @take_marker(change) is not none
 }
 
 // Starts a step, and carries on without waiting for it.

@@ -1,6 +1,6 @@
 // Runs one `retry` on generated schedules, with crashes, and judges it by its history alone.
 
-import durable { Outcome, Waker }
+import durable { Canceled, Failed, Outcome, Waker }
 import ./generated { Action, Pick, Tries, ending_of, play_on }
 import ./helpers { Event, Flow, Run }
 
@@ -20,15 +20,19 @@ fn send(edit flow: Flow, plan: Plan) -> Text {
   }
 }
 
-fn play_rounds(plan: Plan, rounds: [Round]) -> Run {
+fn actions_of(rounds: [Round]) -> List<Action> {
   var actions = List<Action>()
   for round in rounds {
     turn: Action = if round.crash is some(kept) { :crash(kept) } else { :turn }
     actions.extend([round.before, :give_up(0), round.after, turn, :pass(1), turn])
   }
 
+  actions
+}
+
+fn play_rounds(plan: Plan, rounds: [Round]) -> Run {
   var run = Run {}
-  play_on(edit run, actions, (edit flow, _) => send(edit flow, plan))
+  play_on(edit run, actions_of(rounds), (edit flow, _) => send(edit flow, plan))
   run
 }
 
@@ -90,4 +94,66 @@ test "a retry ends as its last try that wasn't stopped did, unless that's owed a
   } else {
     expect turn.outcome is none and turn.commands == [:wake_at(due)] and run.now < due
   }
+}
+
+// `retry` as earlier releases had it. It let Canceled out although a try had failed.
+fn retry_as_before(edit flow: Flow, plan: Plan, is_cancelable: Bool) -> Text {
+  for _ in 1..plan.tries {
+    return flow.step("send") catch Failed(failure) {
+      if flow.is_canceled and is_cancelable { fail failure }
+      flow.sleep(plan.pause * 1h)
+      continue
+    }
+  }
+
+  flow.step("send")
+}
+
+fn send_as_before(edit flow: Flow, plan: Plan) -> Text {
+  if plan.is_uncancelable {
+    flow.uncancelable((edit inner) => retry_as_before(edit inner, plan, is_cancelable: false))
+  } else {
+    retry_as_before(edit flow, plan, is_cancelable: true)
+  }
+}
+
+// Starts a step that says how each retry ended, so that any other ending is a mismatch. Some have
+// a marker of the workflow's own before that.
+fn send_and_tell(edit flow: Flow, plans: [Plan], is_as_before: Bool) -> Text {
+  for plan in plans {
+    news = (if is_as_before {
+      send_as_before(edit flow, plan)
+    } else {
+      send(edit flow, plan)
+    }) catch problem {
+      match problem {
+        Canceled(_) => "canceled"
+        Failed(failure) => failure.reason
+        else => fail problem
+      }
+    }
+
+    if plan.pause > 0 { _ = flow.version(news) }
+    _ = flow.uncancelable((edit inner) => inner.start_step(news))
+  }
+
+  ""
+}
+
+test "every history that an earlier release stored resumes, with the decisions that it has" (
+  plans: [Plan; 2],
+  rounds: Rounds,
+) {
+  var run = Run {}
+  play_on(edit run, actions_of(rounds), (edit flow, _) => send_and_tell(edit flow, plans, true))
+  for size in 1..run.history.size {
+    expect durable.resume(
+      run.history[..size],
+      run.now,
+      (edit flow, _) => send_and_tell(edit flow, plans, false),
+    ) succeeds
+  }
+
+  expect run.resume((edit flow, _) => send_and_tell(edit flow, plans, false))
+    == run.resume((edit flow, _) => send_and_tell(edit flow, plans, true))
 }

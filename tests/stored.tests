@@ -117,6 +117,26 @@ test "a run that has acted on Canceled from a retry keeps that path" {
   expect turn.events.is_empty() and turn.commands == [:run_step(key(1), "notify")]
 }
 
+test "a failure that's raised in place of Canceled has a marker, which is written as it always was" {
+  var run = stored_run(canceled_in_pause)
+  expect run.resume(send).events.map(event => json.encode(event)) == [
+    `{"position":8,"at":"1970-01-01T12:00:00.000Z","fact":{"decided":{"version":["durable: retry raises its latest failure",1]}}}`,
+    `{"position":9,"at":"1970-01-01T12:00:00.000Z","fact":{"decided":{"finish":{"failed":"busy"}}}}`,
+  ]
+}
+
+fn send_or_retry_notifying(edit flow: Flow, cake: Text) -> Text {
+  send(edit flow, cake) catch Canceled(_) {
+    flow.uncancelable((edit inner) => inner.retry("notify", 3, 0s))
+  }
+}
+
+test "a run that has acted on Canceled from one retry still hears of a failure in its next" {
+  var run = stored_run(canceled_in_pause[..] + then_notified)
+  run.give([failed(1, "down")], send_or_retry_notifying)
+  expect run.give([stopped(2)], send_or_retry_notifying).outcome == :failed("down")
+}
+
 test "a refusal says what's wrong, and where" {
   expect "{NotStarted {}}" == "the run hasn't been started"
   expect "{BadInput { index: 2, flaw: :unknown_task }}"
