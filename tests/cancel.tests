@@ -1,4 +1,5 @@
 import durable { BadInput, Canceled }
+import ./generated { Workflow }
 import ./helpers { Flow, Mismatch, Run, done, hour, key, start, stopped }
 
 fn book_one_van(edit flow: Flow, _cake: Text) -> Text {
@@ -190,4 +191,69 @@ test "a workflow only learns of a cancel at a wait, so a step that it starts bef
     flow.sleep(0s)
     flow.wait(flow.start_step("ship"))
   }).outcome == :canceled
+}
+
+fn sleep_and_charge(edit flow: Flow, duration: Duration) -> Text {
+  flow.sleep(duration)
+  flow.step("charge")
+}
+
+fn expect_canceled_with_no_task(run: Run, turn: helpers.Turn) {
+  expect turn.outcome == :canceled and turn.is_settled and turn.commands.is_empty()
+  expect not run.history.any(event => event.fact is :decided(:start_step(_, _)))
+}
+
+test "a sleep of no time hears a cancel that was kept after its deadline" {
+  var run = Run { now: hour(10) }
+  run.keep([start()])
+  run.now += 5m
+  run.keep([:cancel])
+  run.now = hour(11)
+  turn = run.resume((edit flow, _) => sleep_and_charge(edit flow, 0s))
+  expect_canceled_with_no_task(run, turn)
+}
+
+// A run that began a wait of 10 minutes at 10:00, at 10:12.
+fn overdue(workflow: Workflow) -> Run {
+  var run = Run { now: hour(10) }
+  expect run.give([start()], workflow).commands == [:wake_at(hour(10) + 10m)]
+  run.now += 12m
+  run
+}
+
+fn nap(edit flow: Flow, _cake: Text) -> Text { sleep_and_charge(edit flow, 10m) }
+
+test "a cancel ends a sleep whose timer is late" {
+  var run = overdue(nap)
+  turn = run.give([:cancel], nap)
+  expect_canceled_with_no_task(run, turn)
+}
+
+fn nap_anyway(edit flow: Flow, cake: Text) -> Text {
+  flow.uncancelable((edit inner) => nap(edit inner, cake))
+}
+
+test "a cancel doesn't end a late sleep in an uncancelable part" {
+  var run = overdue(nap_anyway)
+  expect run.give([:cancel], nap_anyway).commands == [:run_step(key(0), "charge")]
+}
+
+type OtherWait = receive | select | race
+
+fn wait_briefly(edit flow: Flow, kind: OtherWait) -> Text {
+  due = flow.now + 10m
+  is_late = match kind {
+    :receive => flow.receive_until(due, _ => true) is none
+    :select => flow.select([], due) is :deadline
+    :race => flow.race([], due) is :deadline
+  }
+
+  if is_late { "too late" } else { "in time" }
+}
+
+test "any other wait still goes to a deadline that came before the cancel" {
+  kind = each(OtherWait.all)
+  var run = overdue((edit flow, _) => wait_briefly(edit flow, kind))
+  expect run.give([:cancel], (edit flow, _) => wait_briefly(edit flow, kind)).outcome
+    == :done("too late")
 }

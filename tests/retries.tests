@@ -168,17 +168,19 @@ test "a try that's reported as canceled raises the failure of the one before, wi
     == :done("run~0: busy, canceled: {is_canceled}")
 }
 
-test "a pause of zero hears a cancel that came with the failure" {
+test "a pause of zero or less hears a cancel that came with the failure" {
   var run = trying()
-  turn = run.give([failed(0, "busy"), :cancel], (edit flow, _) => flow.retry("send", 3, 0s))
+  pause = each(0s, -1s)
+  turn = run.give([failed(0, "busy"), :cancel], (edit flow, _) => flow.retry("send", 3, pause))
   expect turn.outcome == :failed("busy") and turn.is_settled and turn.commands.is_empty()
 }
 
-test "a cancel that comes after a pause's deadline stops the next try, which is the last" {
+test "a cancel ends a pause whose timer is late, and no other try starts" {
   var run = pausing()
   run.now = at(10, 12)
-  expect run.give([:cancel], send).commands == [:cancel_step(key(1), "send")]
-  expect run.give([failed(1, "down")], send).outcome == :failed("down")
+  turn = run.give([:cancel], send)
+  expect turn.outcome == :failed("busy") and turn.is_settled and turn.commands.is_empty()
+  expect run.history.count(event => event.fact is :decided(:start_step(_, _))) == 1
 }
 
 fn send_anyway(edit flow: Flow, cake: Text) -> Text {

@@ -137,6 +137,29 @@ test "a run that has acted on Canceled from one retry still hears of a failure i
   expect run.give([stopped(2)], send_or_retry_notifying).outcome == :failed("down")
 }
 
+// An earlier release stored this, when a sleep went to a deadline that came before a stored cancel.
+const woken_past_cancel = [
+  `{"position":0,"at":"1970-01-01T10:00:00.000Z","fact":{"received":{"start":["run","cake"]}}}`,
+  `{"position":1,"at":"1970-01-01T10:05:00.000Z","fact":{"received":"cancel"}}`,
+  `{"position":2,"at":"1970-01-01T11:00:00.000Z","fact":{"decided":{"wait":{"tasks":[],"deadline":"1970-01-01T10:00:00.000Z"}}}}`,
+  `{"position":3,"at":"1970-01-01T11:00:00.000Z","fact":{"decided":{"wake":"deadline"}}}`,
+  `{"position":4,"at":"1970-01-01T11:00:00.000Z","fact":{"decided":{"start_step":[0,"charge"]}}}`,
+  `{"position":5,"at":"1970-01-01T11:00:00.000Z","fact":{"decided":{"wait":{"tasks":[0]}}}}`,
+  `{"position":6,"at":"1970-01-01T11:00:00.000Z","fact":{"decided":{"wake":"cancel"}}}`,
+  `{"position":7,"at":"1970-01-01T11:00:00.000Z","fact":{"decided":{"cancel_task":0}}}`,
+  `{"position":8,"at":"1970-01-01T11:00:00.000Z","fact":{"decided":{"wait":{"tasks":[0]}}}}`,
+]
+
+test "a run that has woken from a sleep in spite of a cancel keeps that path" {
+  var run = stored_run(woken_past_cancel)
+  turn = run.resume((edit flow, _) => {
+    flow.sleep(0s)
+    flow.step("charge")
+  })
+
+  expect turn.events.is_empty() and turn.commands == [:cancel_step(key(0), "charge")]
+}
+
 test "a refusal says what's wrong, and where" {
   expect "{NotStarted {}}" == "the run hasn't been started"
   expect "{BadInput { index: 2, flaw: :unknown_task }}"
