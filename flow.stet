@@ -179,6 +179,13 @@ spec fn Flow.has_started_nothing(self, before: Flow<Step, Result, Signal>) -> Bo
   }
 }
 
+// The run has newly woken outside any uncancelable part, although its history has a cancel.
+spec fn Flow.has_slept_through_cancel(self, before: Flow<Step, Result, Signal>) -> Bool {
+  before.is_cancelable
+    and @history.events.size > before.history.events.size
+    and any event in before.history.events { event.fact is :received(:cancel) }
+}
+
 // The task that the workflow started last ended in this way.
 spec fn Flow.latest_ended_with(self, outcome: Outcome<Result>) -> Bool {
   @task_count > 0 and ended_with(@history.events, Task { number: @task_count - 1 }, outcome)
@@ -562,6 +569,7 @@ pub fn Flow.sleep(edit self, duration: Duration) fails Suspended | Canceled {
       and not (@is_canceled and @is_cancelable)
   }
 
+  claim if succeeds { not @has_slept_through_cancel(old self) }
   claim if fails Canceled(_) {
     (old @is_canceled and @is_cancelable) or @was_woken_by(:cancel)
   }
@@ -572,6 +580,7 @@ pub fn Flow.sleep(edit self, duration: Duration) fails Suspended | Canceled {
 // Afterward, `now` is when the run really woke, which is later if the host was down.
 pub fn Flow.sleep_until(edit self, deadline: Moment) fails Suspended | Canceled {
   claim if succeeds { @now >= deadline }
+  claim if succeeds { not @has_slept_through_cancel(old self) }
 
   _ = @wait_for(Wait { deadline })
 }

@@ -67,6 +67,11 @@ test "a try only starts if one is left, the one before has failed, and the pause
     expect outcome_of(known, task - 1) is some(:failed(_))
     expect event.at >= end_of_pause(known, task - 1, plan)
     expect wake_by(known, :cancel) is none
+
+    // Nor had a cancel been stored when the pause ended.
+    woke = known.last_where(it => it.fact is :decided(:wake(:deadline))) else never
+    expect plan.is_uncancelable
+      or not known[..woke.position].any(it => it.fact is :received(:cancel))
   }
 }
 

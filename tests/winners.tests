@@ -58,8 +58,10 @@ fn contender(event: Event, wait: Wait, line: Line, known: [Event]) -> Waker? {
 }
 
 fn rightful_winner(wait: Wait, line: Line, known: [Event], now: Moment) -> Waker? {
+  // Nothing races with a sleep or a pause, so a cancel is never too late for one.
+  is_sleep = innermost(line) is :sleep(_) | :retry(_, _) and wait.tasks.is_empty()
   for event in known {
-    if wait.deadline is some(due) and event.at > due { break }
+    if not is_sleep and wait.deadline is some(due) and event.at > due { break }
     if contender(event, wait, line, known) is some(waker) { return waker }
   }
 
@@ -72,7 +74,7 @@ fn traced_run(lines: [Line], actions: Actions) -> Run {
   run
 }
 
-test "a wait goes to the first task, accepted signal or cancel that came in time" (
+test "a wait goes to the first task, accepted signal or cancel that came in time, or a sleep to any cancel" (
   lines: Lines,
   actions: Actions,
 ) {
