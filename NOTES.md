@@ -33,6 +33,8 @@ None.
 15. A stored value keeps its meaning across an upgrade of its type, and is never upgraded twice. One
     that's stored with no version counts as the first.
 16. Hosts that follow README.md are given every command that's needed, however their writes overlap.
+17. A stored cancel ends a sleep or a pause that hasn't yet woken, even if its deadline came first,
+    unless it's in an uncancelable part.
 
 ## Other rules
 - An input arrives at the `now` of the call that gives it.
@@ -40,9 +42,6 @@ None.
   already given the wait to the deadline.
 - If the host's clock goes back, a run's time stands still until the clock has caught up.
 - After a sleep, `flow.now` is when the run really woke, which may be after the deadline.
-- As with any sleep, a cancel that comes after a pause's deadline doesn't cut it short, even if the
-  run hasn't woken yet or the pause is below zero. The next try starts, is asked at once to stop, and
-  is the last.
 - Where `retry` raises a failure in place of `Canceled`, the history gets a version marker named
   "durable: retry raises its latest failure". A workflow mustn't use that name for one of its own.
 - A step that ran twice keeps its first ending, whether that's a result or a failure, and so does a

@@ -79,13 +79,13 @@ demo/ is a fuller start: a shop's order fulfilment, with a child workflow, retri
 - **Values.** Steps, results and signals are `Json`. A workflow sees each input as it's read back from storage, even the first time, so without the fields that JSON skips or a RawJson's spaces. Steps, children's starts and outcomes are handed out in that form too, so a worker can't be sent a token in a skipped field. A value that can't be read back, such as a `json.Tree` of over 100 levels, is refused: as `BadInput` if the host gave it, and as `BadDecision` if the workflow made it.
 - **Composing.** Pass `edit flow` to your own functions. To run sequences of steps side by side, make them children.
 - **A Task belongs to the run that started it.** Don't carry one out, as in a failure, and use it in another run. There it means that run's task with the same number, and waiting for it or canceling it panics if there's none.
-- **Canceling.** A workflow learns of the input `:cancel` when it waits. A task that it starts before then may still run, so call `sleep(0s)` first if that matters, as after an `uncancelable` part. A sleep, a `receive` or a `select` fails with `Canceled`. The other waits first cancel their tasks and see how they end, so `step` still returns a result that couldn't be stopped. From then on, starting a task or waiting for something new fails with `Canceled`, except inside `uncancelable`. A workflow that lets `Canceled` out ends as `:canceled`. A run that finishes cancels the tasks that it leaves behind.
+- **Canceling.** A workflow learns of the input `:cancel` when it waits. A task that it starts before then may still run, so call `sleep(0s)` first if that matters, as after an `uncancelable` part. A stored cancel ends any sleep that hasn't yet woken, even if its deadline came first, while the other waits go to whatever came first. A sleep, a `receive` or a `select` fails with `Canceled`. The other waits first cancel their tasks and see how they end, so `step` still returns a result that couldn't be stopped. From then on, starting a task or waiting for something new fails with `Canceled`, except inside `uncancelable`. A workflow that lets `Canceled` out ends as `:canceled`. A run that finishes cancels the tasks that it leaves behind.
 
 ### Retrying a step
 `flow.retry(step, tries: 3, pause: 10m)` runs the step, and if that fails, sleeps for the pause and runs it again. If the last try fails, it raises that try's `Failed` at once. `tries` has to be at least 1. A pause counts from when the run woke to the failure, and one of zero or less sets no timer.
 
 - **It's for steps that are safe to repeat.** Each try is a task with its own key, so `key.id()` won't show a service that it's a repeat, and a try that failed may have had an effect.
-- **Canceling the run ends the retrying,** except inside `uncancelable`. An open try is asked to stop, and if it gives a result or fails anyway, the call ends with that. A try that's reported as canceled is always the last.
+- **Canceling the run ends the retrying,** except inside `uncancelable`. It ends a pause as it does a sleep, even if the timer is late or the pause is zero or less. An open try is asked to stop, and if it gives a result or fails anyway, the call ends with that. A try that's reported as canceled is always the last.
 - **Once a try has failed, a cancel raises the latest `Failed`,** with its task and reason, whether it cuts a pause short or stops a later try. `flow.is_canceled` says whether the run was canceled. So `Canceled` from `retry` means that no try had an effect. The exception is a run that an earlier release of this package gave `Canceled` there. If it has made a decision since, it keeps that path.
 - A try is recorded as a `step` is, and a pause as a `sleep` is. So you can change `step` to `retry` without a version marker, for runs in which that step hasn't failed.
 
@@ -193,11 +193,11 @@ The proofs hold for any stored events, inputs and time, and any sequence of call
 **Proved of the replay.** A call on `flow` is made of *decisions*, such as starting a task, canceling one or waiting. It's only tested that each call makes the right ones: that it uses the step, tasks, deadline and test for signals that you gave it, listens for a cancel when it should, and cancels the right tasks.
 - Nothing new is decided until the replay has passed every recorded decision. Until then, each start, cancel, wait or finish has to match the next recorded decision. The first that doesn't is the `Mismatch`, and then there's no turn, whatever the workflow does next.
 - A wait whose end is recorded ends in the same way, at the same `flow.now`.
-- Any other wait goes to whichever came first: one of its tasks, an unread signal that it accepts, or a cancel that it listens for. If none came in time, it goes to the deadline, once that has come.
+- Any other wait goes to whichever came first: one of its tasks, an unread signal that it accepts, or a cancel that it listens for. If none came in time, it goes to the deadline, once that has come. For a sleep, a cancel is never too late.
 - No two keys have the same `id()`, and `:start` never accepts one as a run's id.
 
 **Proved of the calls on `flow`:**
-- `sleep` and `sleep_until` never return early.
+- `sleep` and `sleep_until` never return early. Outside an uncancelable part, they never return with a cancel in the history, unless their waking was already recorded.
 - `select` returns the recorded winner. That `race` does is only tested, whether or not the run is canceled.
 - `settle` returns how each task really ended, even in a canceled run, and `all` returns their real results. A task that wins a `select` or a `race` comes with its real outcome.
 - `all` only raises `Failed` once every task has ended, and for the first in its list that failed, with that task's reason. Neither `all` nor `race` raises `Canceled` if one of its tasks failed.

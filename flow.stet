@@ -577,7 +577,8 @@ pub fn Flow.sleep(edit self, duration: Duration) fails Suspended | Canceled {
   @sleep_until(@now + duration)
 }
 
-// Afterward, `now` is when the run really woke, which is later if the host was down.
+// Afterward, `now` is when the run really woke, which is later if the host was down. Until the run
+// has woken, a cancel ends the sleep even if it came after the deadline.
 pub fn Flow.sleep_until(edit self, deadline: Moment) fails Suspended | Canceled {
   claim if succeeds { @now >= deadline }
   claim if succeeds { not @has_slept_through_cancel(old self) }
@@ -800,7 +801,8 @@ fn Flow.wait_for(
 }
 
 // Every wait comes here. What woke it is recorded, so a replay doesn't choose again.
-// `hears_signals` spares a wait that accepts none from looking through them.
+// `hears_signals` spares a wait that accepts none from looking through them. It also tells a
+// `receive_until`, or a `select` with no tasks, from a sleep.
 fn Flow.next_waker(
   edit self,
   wait: Wait,

@@ -345,6 +345,12 @@ internal fn History.waker_for(
 
   claim is_rightful(result, @events, wait, hears_cancel, hears_signals, accepts, now)
 
+  // A sleep, which waits for neither tasks nor signals, isn't a race. Its deadline can't beat a
+  // cancel, or a canceled run would go on to start whatever comes next.
+  if wait.tasks.is_empty() and not hears_signals and hears_cancel and @cancel_request is not none {
+    return :cancel
+  }
+
   var arrivals = List<Arrival>()
   for index, task in wait.tasks {
     invariant every arrival in arrivals {
@@ -384,6 +390,8 @@ internal spec fn is_rightful<Step, Result, Signal>(
   accepts: fn(Signal) -> Bool,
   now: Moment,
 ) -> Bool {
+  // Whatever comes after this is too late. Nothing is for a sleep, which only a cancel could end.
+  cutoff = if wait.tasks.is_empty() and not hears_signals { none } else { wait.deadline }
   match winner {
     // The wait only goes on if nothing that it would take has come, and nor has the deadline.
     none => (wait.deadline is not some(due) or now < due) and every position in 0..events.size {
@@ -395,7 +403,7 @@ internal spec fn is_rightful<Step, Result, Signal>(
       and due <= max(now, events.last()?.at else now)
       and every position, event in events {
         if could_end(events, position, wait, hears_cancel, hears_signals, accepts) {
-          event.at > due
+          cutoff is some(limit) and event.at > limit
         }
       }
 
@@ -403,7 +411,7 @@ internal spec fn is_rightful<Step, Result, Signal>(
     some(waker) => any position, event in events {
       is_waker(event, waker)
         and could_end(events, position, wait, hears_cancel, hears_signals, accepts)
-        and (wait.deadline is not some(due) or event.at <= due)
+        and (cutoff is not some(limit) or event.at <= limit)
         and every earlier in 0..position {
           not could_end(events, earlier, wait, hears_cancel, hears_signals, accepts)
         }

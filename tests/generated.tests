@@ -173,7 +173,10 @@ fn expect_fair_waits(history: [Event], now: Moment) {
 
     if winner is some(first) {
       expect endings.all(ending => ending.position >= first.position)
-      expect wait.deadline is not some(due) or first.at <= due
+
+      // A history doesn't say which waits were sleeps, so winners.tests judges these.
+      may_be_canceled_sleep = wait.tasks.is_empty() and first.fact is :received(:cancel)
+      expect may_be_canceled_sleep or wait.deadline is not some(due) or first.at <= due
     } else if wake is some(woken) {
       due = wait.deadline else never
       expect due <= woken.at and endings.all(ending => ending.at > due)

@@ -101,12 +101,13 @@ test "a retry ends as its last try that wasn't stopped did, unless that's owed a
   }
 }
 
-// `retry` as earlier releases had it. It let Canceled out although a try had failed.
+// `retry` as earlier releases had it. It let Canceled out although a try had failed, and its pause
+// went to a deadline that came before a cancel, as a `select` still does.
 fn retry_as_before(edit flow: Flow, plan: Plan, is_cancelable: Bool) -> Text {
   for _ in 1..plan.tries {
     return flow.step("send") catch Failed(failure) {
       if flow.is_canceled and is_cancelable { fail failure }
-      flow.sleep(plan.pause * 1h)
+      _ = flow.select([], flow.now + plan.pause * 1h)
       continue
     }
   }
