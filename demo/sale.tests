@@ -34,3 +34,62 @@ test "a charge that was stopped isn't refunded, and the parent hears at once" {
   var child = canceled_while_charging()
   expect child.give([:ended(key(0), :canceled)]) == [tell_parent(:canceled)]
 }
+
+// What happens to the child next. A worker answers the oldest open step, and only stops one if it
+// was asked to.
+type Move = cancel | finish | give_up | stop
+data Round { moves: List<Move> where it.size <= 3 }
+type Rounds = List<Round> where it.size <= 6
+
+data Work { step: Text, is_stopping: Bool = false, outcome: durable.Outcome<Text>? = none }
+
+// Each step that may have had an effect has been undone, or else the parent hears of a failure.
+fn expect_undone(works: [Work], told: durable.Outcome<Text>) {
+  expect works.all(work => work.outcome is not none)
+  for task, work in works {
+    if work.step is not "charge" | "ship" { continue }
+    name = if work.step == "charge" { "refund" } else { "recall" }
+    undoing = works.filter(other => other.step == "{name} {key(task).id()}")
+    if told is :done(_) or work.outcome == :canceled {
+      expect undoing.is_empty()
+    } else {
+      expect undoing.size == 1 and (undoing[0].outcome is some(:done(_)) or told is :failed(_))
+    }
+  }
+}
+
+test "before its parent hears that it didn't finish, a child has undone all that it did" (
+  rounds: Rounds,
+) {
+  var child = Child {}, works = List<Work>()
+  var inputs: List<Input> = [:start_child(own_key, "kettle")]
+  for round in rounds + List.filled(5, Round { moves: [:finish] }) {
+    for move in round.moves {
+      if move is :cancel {
+        inputs.push(:cancel)
+      } else if works.find_where(work => work.outcome is none) is some(task) {
+        outcome: durable.Outcome<Text> = match move {
+          :stop if works[task].is_stopping => :canceled
+          :give_up => :failed("timeout")
+          else => :done("ok")
+        }
+
+        works[task].outcome = outcome
+        inputs.push(:ended(key(task), outcome))
+      }
+    }
+
+    for command in child.give(replace(edit inputs, [])) {
+      match command {
+        :run_step(named, step) | :cancel_step(named, step) => {
+          if named.task == works.size { works.push(Work { step }) }
+          works[named.task].is_stopping = command is :cancel_step(_, _)
+        }
+        :deliver(_, [:ended(_, told)]) => return expect_undone(works, told)
+        else => never
+      }
+    }
+  }
+
+  panic("the parent never heard")
+}
