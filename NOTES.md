@@ -16,8 +16,9 @@ None.
 5. A run that passed a point before it had a version marker keeps the old path.
 6. A race goes to whatever arrived first, and a timer never fires early. In a canceled run it goes
    to the first task that gave a result, or else the first that failed.
-7. A canceled run learns how the steps that it was waiting for really ended, so it can undo them,
-   unless it's terminated first.
+7. A canceled run can find out how each of its tasks really ended, so it can undo them, unless it's
+   terminated first. Only a step that's reported as canceled is sure to have had no effect. A child
+   that is, or a wait that raises `Canceled`, may hide one that went through.
 8. Whatever a turn has the host store can be read back, and replays as it ran the first time.
 9. A step is the same each time that it's handed out under its key, and so is a run's outcome.
 10. Where `advance` would succeed, keeping its inputs and then advancing with none, at the same time,

@@ -74,12 +74,54 @@ demo/ is a fuller start: a shop's order fulfilment, with a child workflow, retri
 
 - **Suspending.** A call that has to wait fails with `Suspended`, which you let pass. Catching it can't harm the history, but a `loop` that retries on `catch _` would never end.
 - **Failing.** `step`, `child`, `wait` and `all` fail with `Failed { reason, task }` if a task ended as `:failed(reason)`. `all` gives the first failure in its list, even if another task was canceled. To give up on purpose, write `fail durable.Failed { reason: "declined" }`. A workflow that lets `Failed` out ends as `:failed(reason)`, which is a finish like any other. Any other failure is a bug, which goes to the host and doesn't end the run.
-- **Undoing.** Unlike a canceled task, one that failed may have had an effect. **Code that only catches `Canceled` won't undo its work after a failure,** even in a run that was canceled, so catch `Failed` too.
 - **Determinism.** The compiler refuses a workflow that uses the clock, random numbers or any other port. Do those in a step.
 - **Values.** Steps, results and signals are `Json`. A workflow sees each input as it's read back from storage, even the first time, so without the fields that JSON skips or a RawJson's spaces. Steps, children's starts and outcomes are handed out in that form too, so a worker can't be sent a token in a skipped field. A value that can't be read back, such as a `json.Tree` of over 100 levels, is refused: as `BadInput` if the host gave it, and as `BadDecision` if the workflow made it.
 - **Composing.** Pass `edit flow` to your own functions. To run sequences of steps side by side, make them children.
 - **A Task belongs to the run that started it.** Don't carry one out, as in a failure, and use it in another run. There it means that run's task with the same number, and waiting for it or canceling it panics if there's none.
-- **Canceling.** A workflow learns of the input `:cancel` when it waits. A task that it starts before then may still run, so call `sleep(0s)` first if that matters, as after an `uncancelable` part. A stored cancel ends any sleep that hasn't yet woken, even if its deadline came first, while the other waits go to whatever came first. A sleep, a `receive` or a `select` fails with `Canceled`. The other waits first cancel their tasks and see how they end, so `step` still returns a result that couldn't be stopped. From then on, starting a task or waiting for something new fails with `Canceled`, except inside `uncancelable`. A workflow that lets `Canceled` out ends as `:canceled`. A run that finishes cancels the tasks that it leaves behind.
+- **Canceling.** A workflow learns of the input `:cancel` when it waits. A task that it starts before then may still run, so call `sleep(0s)` first if that matters, as after an `uncancelable` part. A stored cancel ends any sleep that hasn't yet woken, even if its deadline came first, while the other waits go to whatever came first. A sleep, a `receive` or a `select` fails with `Canceled`. The other waits first cancel their tasks and see how they end, so `step` still returns a result that couldn't be stopped. From then on, starting a task or waiting for something new fails with `Canceled`, except inside `uncancelable`. A workflow that lets `Canceled` out ends as `:canceled`, whatever its steps have done. A run that finishes cancels the tasks that it leaves behind.
+
+### Undoing a run's work
+**Only a step that's reported as canceled is sure to have had no effect.** The package can't know what a workflow has undone, so a run has to find out how its own tasks ended, by `settle`, and undo them.
+
+- A step that failed may have had an effect. Code that only catches `Canceled` won't undo its work after a failure, even in a run that was canceled, so catch `Failed` too.
+- A child that ends as `:canceled` has only let `Canceled` out. It may have charged a card first, or its charge may still be open. Its parent can't see those tasks, so the child has to undo them.
+- `Canceled` from `all` can hide another of its steps that went through. From a sleep, a `receive` or a `select`, it leaves the run's tasks open. If the run then finishes they're asked to stop, but its code never hears how they end.
+
+This child's parent hears of a cancel or a failure only once the undoing has ended. If a step of the undoing fails, it hears that failure. Its steps, results and signals are texts, and it imports `Canceled`, `Failed` and `Task`. It's in demo/sale.stet, with its tests beside it.
+
+```stet
+data Started { task: Task, undo: Text }
+
+pub fn sell(edit flow: Flow, _order: Text) -> Text {
+  var started = List<Started>()
+  {
+    for (step, undo) in [("charge", "refund"), ("ship", "recall")] {
+      task = flow.start_step(step)
+      started.push(Started { task, undo })
+      _ = flow.wait(task)
+    }
+  } catch problem {
+    if problem is Canceled(_) | Failed(_) { undo_all(edit flow, started) }
+    fail problem  // Only now does the parent hear.
+  }
+
+  "sold"
+}
+
+fn undo_all(edit flow: Flow, started: [Started]) {
+  // In a canceled run, this asks any open task to stop, and waits to see how it ends.
+  outcomes = flow.settle(started.map(work => work.task))
+  flow.uncancelable((edit inner) => {
+    var undoing = List<Task>()
+    for index, work in started {
+      if outcomes[index] is :canceled { continue }  // Any other step may have had an effect.
+      undoing.push(inner.start_step("{work.undo} {inner.key(work.task).id()}"))
+    }
+
+    _ = inner.all(undoing)
+  })
+}
+```
 
 ### Retrying a step
 `flow.retry(step, tries: 3, pause: 10m)` runs the step, and if that fails, sleeps for the pause and runs it again. If the last try fails, it raises that try's `Failed` at once. `tries` has to be at least 1. A pause counts from when the run woke to the failure, and one of zero or less sets no timer.
@@ -121,7 +163,7 @@ A finished run has an `outcome`, and hands back its `unread_signals`. If a call 
 | A run is settled | Give it any further inputs by `keep`, which works even if its code is gone. Look at `unread_signals` |
 
 ### Terminating a stuck run
-**Cancel a run if you can,** by the input `:cancel`. Its code then learns how its tasks ended, and undoes its work. **Terminate it only if its code can't end it,** as when every turn fails with a bug that you won't mend, or an uncancelable part waits for something that will never come. If a parent is only waiting for a stuck child, terminate the child, so that the parent can still undo its own work.
+**Cancel a run if you can,** by the input `:cancel`. Its code can then find out how its tasks ended and undo them, if it's written to. **Terminate it only if its code can't end it,** as when every turn fails with a bug that you won't mend, or an uncancelable part waits for something that will never come. If a parent is only waiting for a stuck child, terminate the child, so that the parent can still undo its own work.
 
 `terminate(history, reason, now)` takes no workflow, and ends an unfinished run at once as `:failed(reason)`, whatever it was waiting for and whatever has been kept. Store its turn and carry it out like any other.
 
@@ -214,6 +256,7 @@ The proofs hold for any stored events, inputs and time, and any sequence of call
 
 **Also only tested:**
 - **Canceling:** that `flow.is_canceled` is only set by a cancel, what `uncancelable` protects, and that a result or a failure is refused for a task that was reported as canceled.
+- **Undoing:** that the child in "Undoing a run's work" has undone its steps by the time its parent hears.
 - **Retrying:** that a pause is no longer than was asked, that a cancel ends the retrying, that a crash neither uses up a try nor starts a stored pause again, and that `retry` can take a plain step's place.
 - **Other calls:** what `child`, `wait`, `receive` and `receive_until` return, and what `retire_version` accepts.
 - **What the host is told:** that the recorded outcome is the workflow's (including a failure's reason), `unread_signals`, that a `Mismatch` arrives unchanged, and the wording of reports.

@@ -30,7 +30,8 @@ pub proof fn ids_tell_tasks_apart(a: Key, b: Key) {
   claim id_of(a).has('~')
 }
 
-// How a task or a run ended. Unlike one that was canceled, one that failed may have had an effect.
+// How a task or a run ended. Only a step that was canceled is sure to have had no effect. A run or
+// a child that was canceled may have had any, unless its code undid them.
 pub type Outcome<Result> = done(Result) | canceled | failed(reason: Text)
 pub Outcome<Result: Json> is Json
 

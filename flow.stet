@@ -11,7 +11,7 @@ import ./history { History, fits_wait, has_no_decision, is_rightful }
 pub type Suspended {}
 
 // The run was canceled, or a task was whose result it needed. If this leaves the workflow, the run
-// ends as canceled.
+// ends as canceled. The run's tasks may still have had an effect, and `settle` says how each ended.
 pub data Canceled {}
 
 // A task failed whose result was needed. To give up on purpose, fail with one that has no task. If
@@ -517,7 +517,7 @@ pub fn Flow.all(edit self, tasks: [Task]) -> List<Result> fails Suspended | Canc
 }
 
 // Waits for all of the tasks to end, and says how each did. If the run is canceled, this cancels
-// the tasks and still waits for them, so that the workflow learns which of them had an effect.
+// the tasks and still waits for them, so that the workflow learns which of them may need undoing.
 pub fn Flow.settle(edit self, tasks: [Task]) -> List<Outcome<Result>> fails Suspended {
   // Canceled or not, it only returns with the outcome that each task really had.
   claim if succeeds {

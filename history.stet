@@ -319,7 +319,7 @@ internal fn History.has_received<Step: Owned + Copy + Equal + Json, Result: Owne
   }
 }
 
-// The workflow believes that a canceled task had no effect, so ignoring a result or a failure for
+// The workflow believes that a canceled step had no effect, so ignoring a result or a failure for
 // one would hide work that nobody is going to undo.
 fn History.contradicts_cancel(self, task: Size, outcome: Outcome<Result>) -> Bool {
   outcome is not :canceled and @task_outcome(task) is some(:canceled)

@@ -93,3 +93,11 @@ test "before its parent hears that it didn't finish, a child has undone all that
 
   panic("the parent never heard")
 }
+
+const readme: [u8] = embed "../README.md"
+const source: [u8] = embed "sale.stet"
+
+test "README.md shows this very child" {
+  start = source.find_bytes("data Started") else never
+  expect readme.contains(source[start..])
+}

@@ -40,6 +40,8 @@ fn fulfil(edit flow: Flow, order: Order) -> Result {
 
   payment = flow.step(:charge(order.cents))
   :ok(receipt) = payment else return payment
+
+  // A canceled child may have had an effect, but `ship` only ends so if it has booked no courier.
   shipment: Result = flow.child(:ship(order.item)) catch problem {
     match problem {
       Canceled(_) => :failed("canceled")

@@ -70,3 +70,33 @@ test "a settled child still needs its code until its parent has heard from it" {
     ..,
   }
 }
+
+// The ways in which a child that undoes nothing can hide a charge from its parent.
+type Carelessness = next_step | select | group
+
+fn careless(edit flow: Flow, kind: Carelessness) -> Text {
+  charge = flow.start_step("charge")
+  match kind {
+    :next_step => _ = flow.wait(charge) + flow.step("ship")
+    :select => _ = flow.select([charge])
+    :group => _ = flow.all([charge, flow.start_step("ship")])
+  }
+
+  "sold"
+}
+
+test "a child that's reported as canceled may have had an effect, or may yet have one" {
+  kind = each(Carelessness.all)
+  var child = Run {}
+  paid: Input = :ended(Key { run: "run~0", task: 0 }, :done("paid"))
+  child.give([start_icing()], (edit flow, _) => careless(edit flow, kind))
+  inputs: List<Input> = match kind {
+    :next_step => [:cancel, paid]
+    :select => [:cancel]
+    :group => [:cancel, paid, :ended(Key { run: "run~0", task: 1 }, :canceled)]
+  }
+
+  turn = child.give(inputs, (edit flow, _) => careless(edit flow, kind))
+  expect turn.commands.has(:deliver("run", [stopped(0)]))
+  expect turn.is_settled == (kind is not :select)
+}
