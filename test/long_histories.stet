@@ -25,6 +25,16 @@ fn all_at_once(edit flow: Flow, size: Int) -> Int {
 
 fn retry_until_done(edit flow: Flow, size: Int) -> Int { flow.retry(size, Int.max_value(), 0s) }
 
+// Each retry has a try that fails, and then one that's stopped.
+fn add_failures(edit flow: Flow, size: Int) -> Int {
+  var total = 0
+  for n in 0..size {
+    total += flow.retry(n, 3, 0s) catch durable.Failed(_) { n }
+  }
+
+  total
+}
+
 // The negative signals that come before these are never taken.
 fn add_signals(edit flow: Flow, size: Int) -> Int {
   var total = 0
@@ -60,6 +70,37 @@ fn history_of_tries() -> List<Event> {
     if is_last { break }
     facts.push(:decided(:wait(durable.Wait { deadline: Moment.epoch() })))
     facts.push(:decided(:wake(:deadline)))
+  }
+
+  as_history(facts)
+}
+
+// The events of one stopped retry are recorded, and then repeated for each of the others.
+fn history_of_stopped_retries() -> List<Event> {
+  var first = List<Event>()
+  inputs: List<Input> = [
+    :start("run", 1),
+    :ended(durable.Key { run: "run", task: 0 }, :failed("busy")),
+    :ended(durable.Key { run: "run", task: 1 }, :canceled),
+  ]
+
+  for input in inputs {
+    first.extend(durable.advance(first, [input], Moment.epoch(), add_failures).events)
+  }
+
+  var facts: List<Fact> = [:received(:start("run", count))]
+  for n in 0..count {
+    for event in first[1..first.size - 1] {
+      facts.push(match event.fact {
+        :decided(:start_step(task, _)) => :decided(:start_step(2 * n + task, n))
+        :decided(:wait(durable.Wait { tasks: [task], .. })) =>
+          :decided(:wait(durable.Wait { tasks: [2 * n + task] }))
+        :received(:ended(key, outcome)) =>
+          :received(:ended(durable.Key { ..key, task: 2 * n + key.task }, outcome))
+        :decided(:wake(:task(task))) => :decided(:wake(:task(2 * n + task)))
+        other => other
+      })
+    }
   }
 
   as_history(facts)
@@ -115,6 +156,7 @@ fn main() {
   start: Input = :start("run", count)
   _ = timed("steps in turn", history_of_steps(), [], one_by_one)
   _ = timed("tries of one step", history_of_tries(), [], retry_until_done)
+  _ = timed("stopped retries", history_of_stopped_retries(), [], add_failures)
 
   started = durable.advance([], [start], Moment.epoch(), all_at_once).events
   fanned = timed("steps at once", started, List.filled_by(count, ended).reversed(), all_at_once)
