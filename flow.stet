@@ -437,6 +437,23 @@ const raises_failure = "durable: retry raises its latest failure"
 // Whether the run has this marker here, or is here for the first time and is given it. Unlike
 // `version`, it doesn't answer for the rest of the run.
 fn Flow.passes_marker(edit self, change: Str) -> Bool fails Suspended {
+  // It passes no decision but the marker.
+  claim @follows(old self) and @has_started_nothing(old self)
+  claim identical(self, Flow { ..old self, history: @history, cursor: @cursor, retired: @retired })
+  claim if succeeds and not result {
+    has_no_decision(@history.events, old @cursor, @cursor) and not @is_caught_up()
+  }
+
+  // A run that's here for the first time has the marker, and any other if its history has it next.
+  claim if (old self).is_caught_up() { succeeds and result }
+  claim every position, event in old @history.events {
+    if (old self).is_next(position) {
+      succeeds
+        and result == (marked_version(event, change) is not none)
+        and @history.events.size == old @history.events.size
+    }
+  }
+
   if @is_suspended { fail Suspended {} }
   if @next_decision() is none { @record(:version(change, 1)) }
   @take_marker(change) is not none
