@@ -87,12 +87,12 @@ demo/ is a fuller start: a shop's order fulfilment, with a child workflow, retri
 - A child that ends as `:canceled` has only let `Canceled` out. It may have charged a card first, or its charge may still be open. Its parent can't see those tasks, so the child has to undo them.
 - `Canceled` from `all` can hide another of its steps that went through. From a sleep, a `receive` or a `select`, it leaves the run's tasks open. If the run then finishes they're asked to stop, but its code never hears how they end.
 
-This child's parent hears of a cancel or a failure only once the undoing has ended. If a step of the undoing fails, it hears that failure. Its steps, results and signals are texts, and it imports `Canceled`, `Failed` and `Task`. It's in demo/sale.stet, with its tests beside it.
+This child's parent hears of a cancel or a failure only once the undoing has ended. If a step of the undoing fails, it hears that failure. Its steps, results and signals are texts, and it imports `Canceled`, `Failed` and `Task`. It's tested in tests/undoing.tests.
 
 ```stet
 data Started { task: Task, undo: Text }
 
-pub fn sell(edit flow: Flow, _order: Text) -> Text {
+fn sell(edit flow: Flow, _order: Text) -> Text {
   var started = List<Started>()
   {
     for (step, undo) in [("charge", "refund"), ("ship", "recall")] {

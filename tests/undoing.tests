@@ -1,4 +1,40 @@
-type Input = durable.Input<Text, Text, Text>
+// README.md's example of a child that undoes its own work.
+
+import durable { Canceled, Failed, Task }
+import ./helpers { Flow, Input }
+
+data Started { task: Task, undo: Text }
+
+fn sell(edit flow: Flow, _order: Text) -> Text {
+  var started = List<Started>()
+  {
+    for (step, undo) in [("charge", "refund"), ("ship", "recall")] {
+      task = flow.start_step(step)
+      started.push(Started { task, undo })
+      _ = flow.wait(task)
+    }
+  } catch problem {
+    if problem is Canceled(_) | Failed(_) { undo_all(edit flow, started) }
+    fail problem  // Only now does the parent hear.
+  }
+
+  "sold"
+}
+
+fn undo_all(edit flow: Flow, started: [Started]) {
+  // In a canceled run, this asks any open task to stop, and waits to see how it ends.
+  outcomes = flow.settle(started.map(work => work.task))
+  flow.uncancelable((edit inner) => {
+    var undoing = List<Task>()
+    for index, work in started {
+      if outcomes[index] is :canceled { continue }  // Any other step may have had an effect.
+      undoing.push(inner.start_step("{work.undo} {inner.key(work.task).id()}"))
+    }
+
+    _ = inner.all(undoing)
+  })
+}
+
 type Command = durable.Command<Text, Text, Text>
 
 const own_key = durable.Key { run: "parent", task: 0 }
@@ -95,9 +131,10 @@ test "before its parent hears that it didn't finish, a child has undone all that
 }
 
 const readme: [u8] = embed "../README.md"
-const source: [u8] = embed "sale.stet"
+const source: [u8] = embed "undoing.tests"
 
 test "README.md shows this very child" {
   start = source.find_bytes("data Started") else never
-  expect readme.contains(source[start..])
+  end = source.find_bytes("\ntype Command") else never
+  expect readme.contains(source[start..end])
 }
