@@ -257,3 +257,45 @@ test "any other wait still goes to a deadline that came before the cancel" {
   expect run.give([:cancel], (edit flow, _) => wait_briefly(edit flow, kind)).outcome
     == :done("too late")
 }
+
+fn charge_in_time(edit flow: Flow, cake: Text) -> Text {
+  _ = flow.race([flow.start_step("charge")], hour(10) + 30m)
+  cake
+}
+
+test "a cancel takes away a race's deadline" {
+  var run = Run { now: hour(10) }
+  run.give([start()], charge_in_time)
+  run.now += 1m
+  expect run.give([:cancel], charge_in_time).commands == [:cancel_step(key(0), "charge")]
+
+  run.now += 24h
+  later = run.resume(charge_in_time)
+  expect later.events.is_empty() and later.outcome is none
+  expect later.commands == [:cancel_step(key(0), "charge")]
+
+  turn = run.give([stopped(0)], charge_in_time)
+  expect turn.outcome == :canceled and turn.is_settled
+}
+
+fn refund_on_cancel(edit flow: Flow, waits_inside: Bool) -> Text {
+  flow.sleep(1h) catch Canceled(_) {
+    if waits_inside {
+      return flow.uncancelable((edit inner) => inner.wait(inner.start_step("refund")))
+    }
+
+    return flow.wait(flow.uncancelable((edit inner) => inner.start_step("refund")))
+  }
+
+  "slept"
+}
+
+test "an uncancelable part only protects a task that's waited for there too" {
+  waits_inside = each(false, true)
+  var run = Run { now: hour(10) }
+  run.give([start()], (edit flow, _) => refund_on_cancel(edit flow, waits_inside))
+  run.now += 1m
+  turn = run.give([:cancel], (edit flow, _) => refund_on_cancel(edit flow, waits_inside))
+  expect turn.commands
+    == [if waits_inside { :run_step(key(0), "refund") } else { :cancel_step(key(0), "refund") }]
+}

@@ -1,5 +1,5 @@
 import durable { BadInput, Key }
-import ./helpers { Flow, Input, Mismatch, Run, done, key, start, stopped }
+import ./helpers { Flow, Input, Mismatch, Run, done, hour, key, start, stopped }
 
 fn bakery(edit flow: Flow, job: Text) -> Text {
   if job == "cake" { "cake with {flow.child("icing")}" } else { flow.step("whip for {flow.id()}") }
@@ -99,4 +99,26 @@ test "a child that's reported as canceled may have had an effect, or may yet hav
   turn = child.give(inputs, (edit flow, _) => careless(edit flow, kind))
   expect turn.commands.has(:deliver("run", [stopped(0)]))
   expect turn.is_settled == (kind is not :select)
+}
+
+fn ice_in_time(edit flow: Flow, _cake: Text) -> Text {
+  winner = flow.race([flow.start_child("icing")], hour(10) + 30m)
+  if winner is :deadline { "deadline" } else { "child" }
+}
+
+// How the parent's race ends, if its child finishes at 10:05 and no timer goes off.
+fn outcome_if_delivered(now: Moment) -> durable.Outcome<Text>? {
+  var parent = Run { now: hour(10) }, child = Run { now: hour(10) }
+  parent.give([start()], ice_in_time)
+  child.give([start_icing()], bakery)
+  child.now += 5m
+  [:deliver("run", report)] =
+    child.give([:ended(whipping(), :done("cream"))], bakery).commands else never
+  parent.now = now
+  parent.give(report, ice_in_time).outcome
+}
+
+test "a child's outcome counts from when it's delivered" {
+  expect outcome_if_delivered(hour(11)) == :done("deadline")
+  expect outcome_if_delivered(hour(10) + 30m) == :done("child")
 }

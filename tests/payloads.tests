@@ -313,3 +313,30 @@ test "whatever JSON loses of a step or an outcome, every turn hands out the stor
   // A host that holds the events in memory has the same history as one that loads them.
   expect through_storage(history) == history
 }
+
+type Basket = Map<Text, Int>
+type BasketMismatch = durable.Mismatch<Text, Basket>
+
+fn pack_basket(edit flow: durable.Flow<Text, Basket, Text>, _step: Text) -> Basket {
+  basket = flow.step("list")
+  for item, _ in basket { _ = flow.step(item) }
+  basket
+}
+
+fn resume_basket(stored: Str) -> durable.Turn<Text, Basket, Text> {
+  history = json.decode<List<durable.Event<Text, Basket, Text>>>(stored)
+  durable.resume(history, hour(10), pack_basket)
+}
+
+test "a run only resumes if storage keeps the order of an object's keys" {
+  started = durable.advance([], [:start("run", "")], hour(10), pack_basket).events
+  basket = json.decode<Basket>(`{"tea":1,"jam":2}`)
+  listed = durable.advance(started, [:ended(key(0), :done(basket))], hour(10), pack_basket).events
+  stored = json.encode(started + listed)
+
+  turn = resume_basket(stored)
+  expect turn.events.is_empty() and turn.commands == [:run_step(key(1), "tea")]
+
+  reordered = stored.replace(`{"tea":1,"jam":2}`, `{"jam":2,"tea":1}`)
+  expect resume_basket(reordered) fails BasketMismatch { position: 5, .. }
+}

@@ -259,3 +259,40 @@ test "a run that's terminated in a pause makes no more tries" {
   late = run.give([], send)
   expect late.events.is_empty() and late.commands.is_empty()
 }
+
+test "a child that's canceled in a pause tells its parent of the failure" {
+  var child = Run { now: at(10, 0) }
+  starting: Input = :start_child(key(0), "cake")
+  child.give([starting], send)
+  child.now = at(10, 1)
+  child.give([:ended(durable.Key { run: "run~0", task: 0 }, :failed("busy"))], send)
+  child.now = at(10, 2)
+  turn = child.give([starting, :cancel], send)
+  expect turn.is_settled and turn.commands == [:deliver("run", [failed(0, "busy")])]
+
+  again = child.resume(send)
+  expect again.events.is_empty() and again.commands == turn.commands
+}
+
+fn send_or_maybe_undo(edit flow: Flow, cake: Text) -> Text {
+  send(edit flow, cake) catch Failed(failure) {
+    if flow.version("undo") == 1 { _ = flow.uncancelable((edit inner) => inner.step("undo")) }
+    failure.reason
+  }
+}
+
+test "a workflow's own marker can come straight after `retry`'s" {
+  var run = pausing()
+  run.now = at(10, 2)
+  turn = run.give([:cancel], send_or_maybe_undo)
+  expect turn.commands == [:run_step(key(1), "undo")]
+
+  markers = run.history.filter(event => event.fact is :decided(:version(_, _)))
+  expect markers.map(event => event.fact) == [
+    :decided(:version("durable: retry raises its latest failure", 1)),
+    :decided(:version("undo", 1)),
+  ]
+
+  again = run.resume(send_or_maybe_undo)
+  expect again.events.is_empty() and again.commands == turn.commands
+}

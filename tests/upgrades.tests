@@ -93,6 +93,27 @@ test "an order is upgraded even if its field is renamed" {
   expect_upgraded_start(Renamed { cents: 2500 })
 }
 
+// Unlike Step, this doesn't say `is_saved`.
+type PlainStep<O> = fulfil(O) | charge(O)
+PlainStep<O: Json> is Json
+
+fn fulfil_plainly<O: Owned + Copy + Equal + Json>(
+  edit flow: durable.Flow<PlainStep<O>, Text, Text>,
+  step: PlainStep<O>,
+) -> Text {
+  :fulfil(order) = step else never
+  _ = flow.receive(_ => true)
+  flow.step(:charge(order))
+}
+
+test "an order is upgraded even if the step type that holds it isn't saved" {
+  start: durable.Input<PlainStep<OrderV1>, Text, Text> = :start("run", :fulfil(in_dollars))
+  stored = json.encode(durable.advance([], [start], hour(10), fulfil_plainly).events)
+  history = json.decode<List<durable.Event<PlainStep<Order>, Text, Text>>>(stored)
+  expect durable.advance(history, [:signal("go", "")], hour(10), fulfil_plainly).commands
+    == [:run_step(key(0), :charge(in_cents))]
+}
+
 test "a stored step, result, signal and outcome are upgraded too" {
   var storage = Storage {}
   storage.give<OrderV1>([:start("run", :fulfil(in_dollars)), :signal("go", in_dollars)])

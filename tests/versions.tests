@@ -1,4 +1,4 @@
-import ./helpers { Flow, Mismatch, Run, done, key, signal, start }
+import ./helpers { Flow, Mismatch, Run, done, hour, key, signal, start }
 
 fn original(edit flow: Flow, _cake: Text) -> Text {
   _ = flow.step("mix")
@@ -115,4 +115,26 @@ test "a retired change's name can be used again in the same place" {
     == [:run_step(key(1), "add more spice")]
   expect marked.resume((edit flow, _) => respiced(edit flow, newest)).commands
     == [:run_step(key(1), "add spice")]
+}
+
+fn before_retiring(edit flow: Flow, cake: Text) -> Text {
+  number = flow.version("x")
+  _ = flow.step("a")
+  if number == 1 { flow.step("new") } else { cake }
+}
+
+fn after_retiring(edit flow: Flow, _cake: Text) -> Text {
+  flow.retire_version("x")
+  _ = flow.step("a")
+  flow.step("new")
+}
+
+test "rolling back a retired marker moves a run to the old path, with no mismatch" {
+  var run = Run { now: hour(10) }
+  run.give([start()], after_retiring)
+  var rolled_back = copy run
+  expect run.give([done(0, "")], after_retiring).commands == [:run_step(key(1), "new")]
+
+  turn = rolled_back.give([done(0, "")], before_retiring)
+  expect turn.outcome == :done("cake") and turn.commands.is_empty()
 }
