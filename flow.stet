@@ -9,6 +9,7 @@ import json { Json }
 import ./duties { has_ended }
 import ./events { Decision, Event, Key, Outcome, Wait, Waker }
 import ./history { History, fits_wait, has_no_decision, is_rightful }
+import ./race { Listener, WaitKind }
 
 // A step or a child that a workflow has started. It's only for use in the run that started it.
 pub type Task { number: Size }
@@ -188,9 +189,8 @@ pub fn Flow.settle(edit self, tasks: [Task]) -> List<Outcome<Result>> fails Susp
     invariant @follows(old self) and @has_started_nothing(old self)
     invariant index == 0 or @was_woken_by(:task(tasks[index - 1].number))
 
-    wait = Wait { tasks: [task.number] }
     if not is_stopping {
-      _ = @wait_for(wait) catch Canceled(_) {
+      _ = @wait_for(:tasks, Wait { tasks: [task.number] }) catch Canceled(_) {
         is_stopping = true
         for rest in tasks[index..] {
           invariant @follows(old self) and @has_started_nothing(old self)
@@ -200,7 +200,7 @@ pub fn Flow.settle(edit self, tasks: [Task]) -> List<Outcome<Result>> fails Susp
       }
     }
 
-    if is_stopping { _ = @next_waker(wait, hears_cancel: false) }
+    if is_stopping { _ = @wait_for_ending([task.number]) }
   }
 
   tasks.map(task => @history.task_outcome(task.number) else never)
@@ -237,14 +237,14 @@ pub fn Flow.sleep_until(edit self, deadline: Moment) fails Suspended | Canceled 
   claim if succeeds { @now >= deadline }
   claim if succeeds { not @has_slept_through_cancel(old self) }
 
-  _ = @wait_for(Wait { deadline })
+  _ = @wait_for(:sleep, Wait { deadline })
 }
 
 // Waits for a signal that passes the test, and takes it. A signal is kept until a wait takes it, so
 // it may have come earlier. If several pass, this takes the oldest.
 pub fn Flow.receive(edit self, accepts: pure fn(Signal) -> Bool uses nothing) -> Signal
     fails Suspended | Canceled {
-  :signal(position) = @wait_for(Wait {}, hears_signals: true, accepts) else never
+  :signal(position) = @wait_for(:select, Wait {}, accepts) else never
   @history.signal_at(position).1
 }
 
@@ -254,7 +254,7 @@ pub fn Flow.receive_until(
   deadline: Moment,
   accepts: pure fn(Signal) -> Bool uses nothing,
 ) -> Signal? fails Suspended | Canceled {
-  :signal(position) = @wait_for(Wait { deadline }, hears_signals: true, accepts) else return none
+  :signal(position) = @wait_for(:select, Wait { deadline }, accepts) else return none
   @history.signal_at(position).1
 }
 
@@ -281,7 +281,7 @@ pub fn Flow.select(
   }
 
   wait = Wait { tasks: tasks.map(task => task.number), deadline }
-  @winner(@wait_for(wait, hears_signals: true, accepts))
+  @winner(@wait_for(:select, wait, accepts))
 }
 
 fn Flow.winner(self, waker: Waker) -> Winner<Result, Signal> {
@@ -328,7 +328,7 @@ pub fn Flow.race(
 
     contenders = if done.is_empty() { failed } else { done }
     if contenders.is_empty() { fail canceled }
-    return @winner(@next_waker(Wait { tasks: contenders }, hears_cancel: false))
+    return @winner(@wait_for_ending(contenders))
   }
 
   for task in tasks {

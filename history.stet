@@ -6,7 +6,7 @@ import sorted { SortedMap }
 import ./events {
   Decision, Event, Fact, Input, Key, Outcome, Wait, Waker, id_of, is_same, key_separator,
 }
-import ./race { Arrival, first_waker }
+import ./race { Arrival, Listener, first_waker }
 
 // Why an event can't come next in a history.
 pub table Flaw    | reason: Str {
@@ -332,35 +332,28 @@ internal fn History.decision_at(self, position: Size) -> Decision<Step, Result> 
   decision
 }
 
-// What ends a wait, if anything has happened yet that does.
+// What ends a wait, if anything does yet. This gathers what has arrived, for race.stet to choose
+// from.
 internal fn History.waker_for(
   self,
-  wait: Wait,
-  hears_cancel: Bool,
-  hears_signals: Bool,
+  listener: Listener,
   accepts: fn(Signal) -> Bool,
   now: Moment,
 ) -> Waker? {
-  require every task in wait.tasks { task < @tasks.size }
+  require every task in listener.wait.tasks { task < @tasks.size }
 
-  claim is_rightful(result, @events, wait, hears_cancel, hears_signals, accepts, now)
-
-  // A sleep, which waits for neither tasks nor signals, isn't a race. Its deadline can't beat a
-  // cancel, or a canceled run would go on to start whatever comes next.
-  if wait.tasks.is_empty() and not hears_signals and hears_cancel and @cancel_request is not none {
-    return :cancel
-  }
+  claim is_rightful(result, @events, listener, accepts, now)
 
   var arrivals = List<Arrival>()
-  for index, task in wait.tasks {
+  for index, task in listener.wait.tasks {
     invariant every arrival in arrivals {
       arrival.waker is :task(ended)
-        and wait.tasks.has(ended)
+        and listener.wait.tasks.has(ended)
         and @tasks[ended].ended == arrival.position
         and arrival.at == @events[arrival.position].at
     }
 
-    invariant every earlier in wait.tasks[..index] {
+    invariant every earlier in listener.wait.tasks[..index] {
       if @tasks[earlier].ended is some(position) {
         any arrival in arrivals { arrival.position == position }
       }
@@ -369,40 +362,39 @@ internal fn History.waker_for(
     if @tasks[task].ended is some(position) { arrivals.push(@arrival(position, :task(task))) }
   }
 
-  if hears_signals and @find_unread(accepts) is some(position) {
+  if listener.kind is :select and @find_unread(accepts) is some(position) {
     arrivals.push(@arrival(position, :signal(position)))
   }
 
-  if hears_cancel and @cancel_request is some(position) {
+  if listener.hears_cancel and @cancel_request is some(position) {
     arrivals.push(@arrival(position, :cancel))
   }
 
-  first_waker(arrivals, wait.deadline, max(now, @latest_time()))
+  first_waker(listener, arrivals, max(now, @latest_time()))
 }
 
 // This is what ends the wait after these events, or none if it goes on.
 internal spec fn is_rightful<Step, Result, Signal>(
   winner: Waker?,
   events: [Event<Step, Result, Signal>],
-  wait: Wait,
-  hears_cancel: Bool,
-  hears_signals: Bool,
+  listener: Listener,
   accepts: fn(Signal) -> Bool,
   now: Moment,
 ) -> Bool {
+  deadline = listener.wait.deadline
+
   // Whatever comes after this is too late. Nothing is for a sleep, which only a cancel could end.
-  cutoff = if wait.tasks.is_empty() and not hears_signals { none } else { wait.deadline }
+  cutoff = if listener.kind is :sleep { none } else { deadline }
   match winner {
     // The wait only goes on if nothing that it would take has come, and nor has the deadline.
-    none => (wait.deadline is not some(due) or now < due) and every position in 0..events.size {
-      not could_end(events, position, wait, hears_cancel, hears_signals, accepts)
-    }
+    none => (deadline is not some(due) or now < due)
+      and every position in 0..events.size { not could_end(events, position, listener, accepts) }
 
     // The deadline only wins once it has come, and if none of those came in time.
-    some(:deadline) => wait.deadline is some(due)
+    some(:deadline) => deadline is some(due)
       and due <= max(now, events.last()?.at else now)
       and every position, event in events {
-        if could_end(events, position, wait, hears_cancel, hears_signals, accepts) {
+        if could_end(events, position, listener, accepts) {
           cutoff is some(limit) and event.at > limit
         }
       }
@@ -410,11 +402,9 @@ internal spec fn is_rightful<Step, Result, Signal>(
     // A task, a signal or a cancel only wins if it came in time, and before all of the others.
     some(waker) => any position, event in events {
       is_waker(event, waker)
-        and could_end(events, position, wait, hears_cancel, hears_signals, accepts)
+        and could_end(events, position, listener, accepts)
         and (cutoff is not some(limit) or event.at <= limit)
-        and every earlier in 0..position {
-          not could_end(events, earlier, wait, hears_cancel, hears_signals, accepts)
-        }
+        and every earlier in 0..position { not could_end(events, earlier, listener, accepts) }
     }
   }
 }
@@ -424,18 +414,16 @@ internal spec fn is_rightful<Step, Result, Signal>(
 spec fn could_end<Step, Result, Signal>(
   events: [Event<Step, Result, Signal>],
   position: Int,
-  wait: Wait,
-  hears_cancel: Bool,
-  hears_signals: Bool,
+  listener: Listener,
   accepts: fn(Signal) -> Bool,
 ) -> Bool {
   require 0 <= position < events.size
 
   match events[position].fact {
-    :received(:ended(key, _)) => wait.tasks.has(key.task)
+    :received(:ended(key, _)) => listener.wait.tasks.has(key.task)
     :received(:signal(_, signal)) =>
-      hears_signals and is_unread(events, position) and accepts(signal)
-    :received(:cancel) => hears_cancel
+      listener.kind is :select and is_unread(events, position) and accepts(signal)
+    :received(:cancel) => listener.hears_cancel
     else => false
   }
 }

@@ -9,27 +9,27 @@ fn Flow.stop_if_canceled(self) fails Canceled {
 // A wait that fails if the run is canceled, so it never returns `:cancel`.
 fn Flow.wait_for(
   edit self,
-  wait: Wait,
-  hears_signals: Bool = false,
+  kind: WaitKind,
+  take wait: Wait,
   accepts: fn(Signal) -> Bool = no_signal,
 ) -> Waker fails Suspended | Canceled {
+  proved require kind is not :sleep or wait.tasks.is_empty()
+
   @stop_if_canceled()
-  waker = @next_waker(wait, hears_cancel: @is_cancelable, hears_signals, accepts)
+  waker = @next_waker(Listener { kind, wait, hears_cancel: @is_cancelable }, accepts)
   if waker is :cancel { @is_canceled = true }
   @stop_if_canceled()
   waker
 }
 
+// Waits for the first of these tasks to end, whether or not the run is canceled.
+fn Flow.wait_for_ending(edit self, take tasks: List<Size>) -> Waker fails Suspended {
+  @next_waker(Listener { kind: :tasks, wait: Wait { tasks }, hears_cancel: false })
+}
+
 // Every wait comes here. What woke it is recorded, so a replay doesn't choose again.
-// `hears_signals` spares a wait that accepts none from looking through them. It also tells a
-// `receive_until`, or a `select` with no tasks, from a sleep.
-fn Flow.next_waker(
-  edit self,
-  wait: Wait,
-  hears_cancel: Bool,
-  hears_signals: Bool = false,
-  accepts: fn(Signal) -> Bool = no_signal,
-) -> Waker fails Suspended {
+fn Flow.next_waker(edit self, listener: Listener, accepts: fn(Signal) -> Bool = no_signal) -> Waker
+    fails Suspended {
   claim @follows(old self) and fails == @is_suspended
   claim identical(@versions, old @versions)
 
@@ -40,7 +40,7 @@ fn Flow.next_waker(
   claim every position, event in old @history.events {
     if succeeds and (old self).is_next(position) {
       event.fact is :decided(:wait(recorded))
-        and recorded == wait
+        and recorded == listener.wait
         and position + 1 < @cursor
         and has_no_decision(@history.events, position + 1, @cursor - 1)
     }
@@ -49,33 +49,25 @@ fn Flow.next_waker(
   // A wake that's new is the one that the events before it and the host's time call for. If there's
   // none, the run is left waiting.
   claim if succeeds and @cursor > old @history.events.size {
-    is_rightful(
-      result,
-      @history.events[..@cursor - 1],
-      wait,
-      hears_cancel,
-      hears_signals,
-      accepts,
-      old @clock,
-    )
+    is_rightful(result, @history.events[..@cursor - 1], listener, accepts, old @clock)
   }
 
   claim if fails and not old @is_suspended and @mismatch is none {
-    is_rightful(none, @history.events, wait, hears_cancel, hears_signals, accepts, old @clock)
+    is_rightful(none, @history.events, listener, accepts, old @clock)
   }
 
   // The code only gets past a wake that it could have had.
-  claim if succeeds { fits_wait(result, wait, @now) }
-  claim if succeeds and result is :cancel { hears_cancel }
+  claim if succeeds { fits_wait(result, listener.wait, @now) }
+  claim if succeeds and result is :cancel { listener.hears_cancel }
   claim if succeeds and result is :signal(position) {
     position < @history.events.size
       and @history.events[position].fact is :received(:signal(_, signal))
       and accepts(signal)
   }
 
-  @decide(:wait(wait))
+  @decide(:wait(listener.wait))
   if @next_decision() is none {
-    first = @history.waker_for(wait, hears_cancel, hears_signals, accepts, @clock) else @suspend()
+    first = @history.waker_for(listener, accepts, @clock) else @suspend()
     @record(:wake(first))
   }
 
@@ -85,7 +77,7 @@ fn Flow.next_waker(
     @depart(@cursor, :refused_signal)
   }
 
-  if waker is :cancel and not hears_cancel { @depart(@cursor, :refused_cancel) }
+  if waker is :cancel and not listener.hears_cancel { @depart(@cursor, :refused_cancel) }
   @now = event.at
   @cursor += 1
   waker
