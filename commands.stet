@@ -4,7 +4,7 @@
 import json { Json }
 import ./events { Decision, Event, Input, Key }
 import ./history { History }
-import ./duties {
+import ./command_specs {
   are_all_needed, leave_nothing_out, has_no_repeat, is_task_command, needs_command, topic,
 }
 

@@ -5,14 +5,13 @@
 pub module
 
 import json { Json }
+import ./command_specs { are_all_needed, has_no_repeat, leave_nothing_out, only_repeat_outcome }
 import ./commands { commands_since }
-import ./duties {
-  adds_only_inputs, are_all_needed, has_endings, has_no_repeat, have_all_ended, is_outcome,
-  leave_nothing_out, only_repeat_outcome,
-}
 import ./events
 import ./flow { replay }
 import ./history { History }
+import ./input_specs { adds_only_inputs, has_endings, parent_asks_again }
+import ./outcome_specs { have_all_ended, is_outcome }
 
 // What a workflow uses.
 pub type Flow<Step: Json, Result: Json, Signal> = flow.Flow<Step, Result, Signal>
@@ -113,13 +112,7 @@ pub fn advance<Step: Owned + Copy + Equal + Json, Result: Owned + Copy + Equal +
   // proved.stet goes on from here, to the stored events and the turn alone.
   claim if with_inputs(stored, inputs, now) returns before {
     if replay(before, now, workflow) returns after {
-      succeeds
-        and result.reports(
-          after.events,
-          stored.size,
-          stored.size,
-          inputs.any(input => input is :start_child(_, _)),
-        )
+      succeeds and result.reports(after.events, stored.size, stored.size, parent_asks_again(inputs))
     }
   }
 
@@ -147,12 +140,7 @@ pub fn keep<Step: Owned + Copy + Equal + Json, Result: Owned + Copy + Json, Sign
   }
 
   claim if with_inputs(stored, inputs, now) returns after {
-    succeeds
-      and only_repeat_outcome(
-        result.commands,
-        after.events,
-        inputs.any(input => input is :start_child(_, _)),
-      )
+    succeeds and only_repeat_outcome(result.commands, after.events, parent_asks_again(inputs))
   }
 
   run = with_inputs(stored, inputs, now)

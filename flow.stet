@@ -6,9 +6,9 @@ part flow/retry, flow/versions
 part flow/failures, flow/replay, flow/waiting, flow/cursor, flow/specs
 
 import json { Json }
-import ./duties { has_ended }
 import ./events { Decision, Event, Key, Outcome, Wait, Waker }
 import ./history { History, fits_wait, has_no_decision, is_rightful }
+import ./outcome_specs { ended_with, has_ended, has_failed }
 import ./race { Listener, WaitKind }
 
 // A step or a child that a workflow has started. It's only for use in the run that started it.
@@ -131,29 +131,30 @@ pub fn Flow.wait(edit self, task: Task) -> Result fails Suspended | Canceled | F
 pub fn Flow.all(edit self, tasks: [Task]) -> List<Result> fails Suspended | Canceled | Failed {
   // Each result is the one that its task really gave.
   claim if succeeds {
-    result.size == tasks.size
-      and every index, task in tasks { ended_with(@history.events, task, :done(result[index])) }
+    result.size == tasks.size and every index, task in tasks {
+      ended_with(@history.events, task.number, :done(result[index]))
+    }
   }
 
   // A failure is the first in the list, and is only raised once every task has ended.
   claim if fails Failed(failure) {
     (every task in tasks { has_ended(@history.events, task.number) }) and any index, task in tasks {
       failure.task == task
-        and ended_with(@history.events, task, :failed(failure.reason))
-        and every earlier in 0..index { not has_failed(@history.events, tasks[earlier]) }
+        and ended_with(@history.events, task.number, :failed(failure.reason))
+        and every earlier in 0..index { not has_failed(@history.events, tasks[earlier].number) }
     }
   }
 
   // A failure is never passed off as a cancel.
   claim if fails Canceled(_) {
     every task in tasks {
-      has_ended(@history.events, task.number) and not has_failed(@history.events, task)
+      has_ended(@history.events, task.number) and not has_failed(@history.events, task.number)
     }
   }
 
   // It only raises Canceled for a task that really was.
   claim if fails Canceled(_) {
-    any task in tasks { ended_with(@history.events, task, :canceled) }
+    any task in tasks { ended_with(@history.events, task.number, :canceled) }
   }
 
   // It only waits, and raises a failure when the run wakes to the last task in the list.
@@ -177,7 +178,7 @@ pub fn Flow.settle(edit self, tasks: [Task]) -> List<Outcome<Result>> fails Susp
   // Canceled or not, it only returns with the outcome that each task really had.
   claim if succeeds {
     result.size == tasks.size
-      and every index, task in tasks { ended_with(@history.events, task, result[index]) }
+      and every index, task in tasks { ended_with(@history.events, task.number, result[index]) }
   }
 
   // It only waits, and returns when the run wakes to the last task in the list.
@@ -270,7 +271,7 @@ pub fn Flow.select(
   claim if succeeds {
     match result {
       :task(task, outcome) =>
-        @was_woken_by(:task(task.number)) and ended_with(@history.events, task, outcome)
+        @was_woken_by(:task(task.number)) and ended_with(@history.events, task.number, outcome)
       :signal(signal) => any event in @history.events {
         @was_woken_by(:signal(event.position))
           and event.fact is :received(:signal(_, sent))
@@ -307,12 +308,12 @@ pub fn Flow.race(
 ) -> Winner<Result, Signal> fails Suspended | Canceled {
   // Canceled or not, the winner is shown as it really ended.
   claim if succeeds and result is :task(task, outcome) {
-    ended_with(@history.events, task, outcome)
+    ended_with(@history.events, task.number, outcome)
   }
 
   // A result or a failure is never passed off as a cancel.
   claim if fails Canceled(_) {
-    every task in tasks { ended_with(@history.events, task, :canceled) }
+    every task in tasks { ended_with(@history.events, task.number, :canceled) }
   }
 
   winner = @select(tasks, deadline, accepts) catch Canceled(canceled) {

@@ -5,10 +5,12 @@
 // So these laws are about a script instead. Whatever a real workflow does in one replay, some
 // script makes the same calls and ends in the same way. A new method of Flow needs a case in Call.
 
+import ./command_specs { only_repeat_outcome }
 import ./durable { Canceled, Failed, Task }
-import ./duties { arrival_time, ends_run, has_endings, is_outcome, only_repeat_outcome }
 import ./flow { quotes }
 import ./history { History }
+import ./input_specs { arrival_time, has_endings, parent_asks_again }
+import ./outcome_specs { ends_run, is_outcome }
 
 type Flow = durable.Flow<Text, Text, Text>
 type Event = durable.Event<Text, Text, Text>
@@ -44,12 +46,7 @@ pub data OwnFailure {}
 pub fn advance_script(stored: [Event], inputs: [Input], now: Moment, script: Script) -> Turn {
   // A turn only adds to the stored events, and its commands are those that the two call for.
   claim if succeeds {
-    result.reports(
-      stored + result.events,
-      stored.size,
-      stored.size,
-      inputs.any(input => input is :start_child(_, _)),
-    )
+    result.reports(stored + result.events, stored.size, stored.size, parent_asks_again(inputs))
   }
 
   claim if succeeds { is_harmless(result, stored) }
@@ -88,11 +85,7 @@ pub fn keep_texts(stored: [Event], inputs: [Input], now: Moment) -> Turn {
   claim if succeeds { result.describes(stored + result.events, stored.size) }
   claim if succeeds { is_harmless(result, stored) }
   claim if succeeds {
-    only_repeat_outcome(
-      result.commands,
-      stored + result.events,
-      inputs.any(input => input is :start_child(_, _)),
-    )
+    only_repeat_outcome(result.commands, stored + result.events, parent_asks_again(inputs))
   }
 
   // A task that the inputs end has ended in the history, so no later turn issues it.
@@ -106,9 +99,7 @@ pub fn keep_texts(stored: [Event], inputs: [Input], now: Moment) -> Turn {
   }
 
   claim if succeeds and was_terminated(stored) { stays_ended(result, stored) }
-  claim if succeeds
-      and was_terminated(stored)
-      and inputs.any(input => input is :start_child(_, _)) {
+  claim if succeeds and was_terminated(stored) and parent_asks_again(inputs) {
     tells_parent(result, stored)
   }
 
@@ -149,9 +140,7 @@ pub fn advance_terminated(stored: [Event], inputs: [Input], now: Moment, script:
   claim if durable.keep(stored, inputs, now) succeeds { succeeds }
 
   // A parent that asks again is told again.
-  claim if succeeds and inputs.any(input => input is :start_child(_, _)) {
-    tells_parent(result, stored)
-  }
+  claim if succeeds and parent_asks_again(inputs) { tells_parent(result, stored) }
 
   durable.advance(stored, inputs, now, (edit flow, _) => perform(edit flow, script))
 }

@@ -29,7 +29,7 @@ pub fn Flow.retry(edit self, take step: Step, tries: Int, pause: Duration) -> Re
     failure.task is some(task)
       and task.number >= first
       and task.number == @task_count - (if @latest_ended_with(:canceled) { 2 } else { 1 })
-      and ended_with(@history.events, task, :failed(failure.reason))
+      and ended_with(@history.events, task.number, :failed(failure.reason))
   }
 
   // It only gives up early if the run or the latest try was canceled.
@@ -44,7 +44,7 @@ pub fn Flow.retry(edit self, take step: Step, tries: Int, pause: Duration) -> Re
 
   // Canceled never hides a try that failed, unless the history has already gone on from there.
   claim if fails Canceled(_) and @is_caught_up() {
-    every number in first..@task_count { not has_failed(@history.events, Task { number }) }
+    every number in first..@task_count { not has_failed(@history.events, number) }
   }
 
   var latest = { return @step(step) } catch Failed(failure) { failure }

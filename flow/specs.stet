@@ -48,27 +48,6 @@ spec fn Flow.last_decided(self, decision: Decision<Step, Result>) -> Bool {
   }
 }
 
-spec fn ended_with<Step, Result, Signal>(
-  events: [Event<Step, Result, Signal>],
-  task: Task,
-  outcome: Outcome<Result>,
-) -> Bool {
-  any event in events {
-    event.fact is :received(:ended(key, real))
-      and key.task == task.number
-      and identical(real, outcome)
-  }
-}
-
-spec fn has_failed<Step, Result, Signal>(
-  events: [Event<Step, Result, Signal>],
-  task: Task,
-) -> Bool {
-  any event in events {
-    event.fact is :received(:ended(key, :failed(_))) and key.task == task.number
-  }
-}
-
 // Since then the workflow has neither started a task, nor passed the recorded start of a step.
 spec fn Flow.has_started_nothing(self, before: Flow<Step, Result, Signal>) -> Bool {
   @task_count == before.task_count and every position, event in @history.events {
@@ -85,7 +64,7 @@ spec fn Flow.has_slept_through_cancel(self, before: Flow<Step, Result, Signal>) 
 
 // The task that the workflow started last ended in this way.
 spec fn Flow.latest_ended_with(self, outcome: Outcome<Result>) -> Bool {
-  @task_count > 0 and ended_with(@history.events, Task { number: @task_count - 1 }, outcome)
+  @task_count > 0 and ended_with(@history.events, @task_count - 1, outcome)
 }
 
 // Before this position the task had failed, and the run had woken to that at least a pause earlier.

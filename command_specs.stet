@@ -2,10 +2,10 @@
 //
 // In each function, the events before `since` are those that the host has already had commands for.
 
-import json { Json }
 import ./commands { Command }
-import ./events { Event, Input, Key, Outcome, id_of, is_stored_form }
+import ./events { Event, Key, id_of }
 import ./history { wait_at_end }
+import ./outcome_specs { ends_run, ends_run_with, has_ended }
 
 // Each command is one that the history calls for.
 internal spec fn are_all_needed<Step, Result, Signal>(
@@ -166,13 +166,6 @@ spec fn is_key<Step, Result, Signal>(
   }
 }
 
-internal spec fn has_ended<Step, Result, Signal>(
-  events: [Event<Step, Result, Signal>],
-  task: Int,
-) -> Bool {
-  any event in events { event.fact is :received(:ended(key, _)) and key.task == task }
-}
-
 // The task was canceled, or its run ended, before the position `end`.
 internal spec fn is_called_off<Step, Result, Signal>(
   events: [Event<Step, Result, Signal>],
@@ -186,75 +179,4 @@ internal spec fn is_called_off<Step, Result, Signal>(
       else => false
     }
   }
-}
-
-// What the run finished with, or none if it hasn't.
-internal spec fn is_outcome<Step, Result, Signal>(
-  outcome: Outcome<Result>?,
-  events: [Event<Step, Result, Signal>],
-) -> Bool {
-  match outcome {
-    some(told) => any event in events { ends_run_with(event, told) }
-    none => every event in events { not ends_run(event) }
-  }
-}
-
-internal spec fn ends_run<Step, Result, Signal>(event: Event<Step, Result, Signal>) -> Bool {
-  event.fact is :decided(:finish(_) | :terminate(_))
-}
-
-// A run that's terminated has failed, with the host's reason.
-internal spec fn ends_run_with<Step, Result, Signal>(
-  event: Event<Step, Result, Signal>,
-  outcome: Outcome<Result>,
-) -> Bool {
-  match event.fact {
-    :decided(:finish(real)) => identical(outcome, real)
-    :decided(:terminate(reason)) => outcome is :failed(told) and told == reason
-    else => false
-  }
-}
-
-internal spec fn have_all_ended<Step, Result, Signal>(
-  events: [Event<Step, Result, Signal>],
-) -> Bool {
-  every event in events {
-    if event.fact is :decided(:start_step(task, _) | :start_child(task, _)) {
-      has_ended(events, task)
-    }
-  }
-}
-
-// Each task that the inputs end has ended in the history.
-internal spec fn has_endings<Step, Result, Signal>(
-  events: [Event<Step, Result, Signal>],
-  inputs: [Input<Step, Result, Signal>],
-) -> Bool {
-  every input in inputs {
-    if input is :ended(key, _) { has_ended(events, key.task) }
-  }
-}
-
-// Each event after the stored ones is one of the inputs, at the time that it came.
-internal spec fn adds_only_inputs<Step: Json, Result: Json, Signal: Json>(
-  stored: [Event<Step, Result, Signal>],
-  events: [Event<Step, Result, Signal>],
-  inputs: [Input<Step, Result, Signal>],
-  now: Moment,
-) -> Bool {
-  every position, event in events {
-    if position >= stored.size {
-      event.at == arrival_time(stored, now)
-        and event.fact is :received(kept)
-        and any input in inputs { is_stored_form(kept, input) }
-    }
-  }
-}
-
-// When an input that's given now arrives. A run's time stands still if the host's clock goes back.
-internal spec fn arrival_time<Step, Result, Signal>(
-  stored: [Event<Step, Result, Signal>],
-  now: Moment,
-) -> Moment {
-  if stored.last() is some(latest) and latest.at > now { latest.at } else { now }
 }
