@@ -2,7 +2,7 @@
 // a workflow's code.
 
 import json { Json }
-import ./events { Decision, Event, Input, Key }
+import ./events { Decision, Input, Key }
 import ./history { History }
 import ./command_specs {
   are_all_needed, leave_nothing_out, has_no_repeat, is_task_command, needs_command, topic,
@@ -38,43 +38,7 @@ internal fn commands_since<Step: Owned + Copy, Result: Owned + Copy, Signal: Own
 ) -> List<Command<Step, Result, Signal>> {
   require since <= history.events.size
 
-  // A step that has ended or been canceled is never issued.
-  claim every command in result {
-    if command is :run_step(key, _) { is_wanted(history.events, key.task) }
-  }
-
-  // A key is only ever used for the one step that the history has under its number.
-  claim every command in result {
-    if command is :run_step(key, step) {
-      key.run == history.id and every event in history.events {
-        if event.fact is :decided(:start_step(task, started)) and task == key.task {
-          identical(step, started)
-        }
-      }
-    }
-  }
-
-  // Only a step that the workflow asked for, from `since` on, is issued.
-  claim every command in result {
-    if command is :run_step(key, _) {
-      any event in history.events[since..] {
-        event.fact is :decided(:start_step(task, _)) and task == key.task
-      }
-    }
-  }
-
-  // No step that's still wanted is left out.
-  claim every position, event in history.events {
-    if position >= since
-        and event.fact is :decided(:start_step(task, step))
-        and is_wanted(history.events, task) {
-      any command in result {
-        command is :run_step(key, issued) and key.task == task and identical(issued, step)
-      }
-    }
-  }
-
-  // The same goes for every kind of command, and none is given twice.
+  // They are exactly the ones that the history calls for, and none is given twice.
   claim are_all_needed(result, history.events, since, is_asked_again)
   claim leave_nothing_out(result, history.events, since, is_asked_again)
   claim has_no_repeat(result)
@@ -123,17 +87,5 @@ fn task_command<Step: Owned + Copy, Result: Owned + Copy, Signal: Owned + Copy>(
       :deliver(key.id(), inputs)
     }
     else => never
-  }
-}
-
-// Nothing in the history has ended the task, canceled it or finished its run.
-spec fn is_wanted<Step, Result, Signal>(events: [Event<Step, Result, Signal>], task: Int) -> Bool {
-  every event in events {
-    match event.fact {
-      :received(:ended(key, _)) => key.task != task
-      :decided(:cancel_task(canceled)) => canceled != task
-      :decided(:finish(_) | :terminate(_)) => false
-      else => true
-    }
   }
 }
