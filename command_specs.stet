@@ -57,8 +57,8 @@ internal spec fn has_no_repeat<Step, Result, Signal>(
   }
 }
 
-// The only command is a finished child's outcome, which is given once if its parent has asked
-// again.
+// The only command is the outcome of a child that has ended, which is given once if its parent has
+// asked again.
 internal spec fn only_repeat_outcome<Step, Result, Signal>(
   given: [Command<Step, Result, Signal>],
   events: [Event<Step, Result, Signal>],
@@ -127,7 +127,7 @@ internal spec fn is_task_command<Step, Result, Signal>(
   }
 }
 
-// The event finishes a child, whose parent hasn't been told or has asked again.
+// The event ends a child, whose parent hasn't been told or has asked again.
 internal spec fn needs_report<Step, Result, Signal>(
   events: [Event<Step, Result, Signal>],
   finish: Event<Step, Result, Signal>,
@@ -139,7 +139,7 @@ internal spec fn needs_report<Step, Result, Signal>(
     and (finish.position >= since or is_asked_again)
 }
 
-// The command gives the parent the outcome that its child finished with, under the child's key.
+// The command gives the parent the outcome that its child ended with, under the child's key.
 internal spec fn is_report<Step, Result, Signal>(
   command: Command<Step, Result, Signal>,
   events: [Event<Step, Result, Signal>],

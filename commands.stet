@@ -30,7 +30,7 @@ pub type Command<Step, Result, Signal> =
 pub Command<Step: Json, Result: Json, Sent: Json> is Json
 
 // The commands that the events from position `since` on call for, and that are still needed. A
-// child that has finished tells its parent again if `is_asked_again`.
+// child that has ended tells its parent again if `is_asked_again`.
 internal fn commands_since<Step: Owned + Copy, Result: Owned + Copy, Signal: Owned + Copy>(
   history: History<Step, Result, Signal>,
   since: Size,
@@ -53,14 +53,14 @@ internal fn commands_since<Step: Owned + Copy, Result: Owned + Copy, Signal: Own
       }
     }
 
-    // A run that finishes cancels the tasks that it leaves behind.
-    canceled = task.canceled else history.finished
+    // A run that ends cancels the tasks that it leaves behind.
+    canceled = task.canceled else history.ended
     if task.ended is not none or (canceled else task.started) < since { continue }
     commands.push(task_command(history.id, history.decision_at(task.started), canceled is not none))
   }
 
   if history.parent is some(key)
-      and history.finished is some(position)
+      and history.ended is some(position)
       and (position >= since or is_asked_again) {
     commands.push(:deliver(key.run, [:ended(key, history.outcome() else never)]))
   }

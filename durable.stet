@@ -72,7 +72,7 @@ pub data Turn<Step, Result, Signal> {
   unread_signals: List<(Text, Signal)>,
 }
 
-// The turn has the history's events from `stored` on. It says truly whether the run has finished,
+// The turn has the history's events from `stored` on. It says truly whether the run has ended,
 // and whether it's settled.
 internal spec fn Turn.describes(self, history: [Event<Step, Result, Signal>], stored: Int) -> Bool {
   0 <= stored <= history.size
@@ -126,8 +126,9 @@ pub fn advance<Step: Owned + Copy + Equal + Json, Result: Owned + Copy + Equal +
 }
 
 // Gives a run its inputs as `advance` does, but doesn't run its workflow, so it decides nothing.
-// The only command is a finished child's outcome, for a parent that starts it again. Unless the run
-// is settled, follow this with `advance` or `resume`, since nothing else will move it on.
+// The only command is the outcome of a child that has ended, for a parent that starts it again.
+// Unless the run is settled, follow this with `advance` or `resume`, since nothing else will move
+// it on.
 pub fn keep<Step: Owned + Copy + Equal + Json, Result: Owned + Copy + Json, Signal: Owned + Copy + Json>(
   stored: [Event<Step, Result, Signal>],
   inputs: [Input<Step, Result, Signal>],
@@ -146,7 +147,7 @@ pub fn keep<Step: Owned + Copy + Equal + Json, Result: Owned + Copy + Json, Sign
   run = with_inputs(stored, inputs, now)
 
   // A run that's waiting isn't given its timer again. The next turn does that.
-  if run.finished is none { return Turn.of(run, stored.size, []) }
+  if run.ended is none { return Turn.of(run, stored.size, []) }
   Turn.of(run, stored.size, commands_since(run, stored.size, asks_for_outcome(inputs)))
 }
 
@@ -191,7 +192,7 @@ pub fn terminate<Step: Owned + Copy + Json, Result: Owned + Copy + Json, Signal:
 
   if stored.is_empty() { fail NotStarted {} }
   var run = History.load(stored)
-  if run.finished is none {
+  if run.ended is none {
     run.record(:decided(:terminate(reason)), now) catch _ { never }
   }
 
@@ -207,8 +208,8 @@ fn Turn.of<Step: Owned + Copy, Result: Owned + Copy, Signal: Owned + Copy>(
     events: copy run.events[stored_count..],
     commands: needed,
     outcome: run.outcome(),
-    is_settled: run.finished is not none and run.tasks.all(task => task.ended is not none),
-    unread_signals: if run.finished is none { [] } else { run.unread_signals() },
+    is_settled: run.ended is not none and run.tasks.all(task => task.ended is not none),
+    unread_signals: if run.ended is none { [] } else { run.unread_signals() },
   }
 }
 

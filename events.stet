@@ -1,4 +1,4 @@
-// What a history is made of: the inputs that reached a run, and the decisions that it made.
+// What a history is made of: the inputs that reached a run, and the decisions made for it.
 //
 // Users keep these as JSON for as long as their runs last, so the names here can't change.
 
@@ -89,7 +89,8 @@ pub data Wait { tasks: List<Size> = [], deadline: Moment? = none }
 // What ended a wait.
 pub type Waker = task(Size) | signal(position: Size) | deadline | cancel
 
-// Something that a workflow did. A replay has to do the same things, in the same order.
+// A choice that was made for a run. Its workflow makes all but the last kind, and a replay has to
+// make the same ones, in the same order.
 pub type Decision<Step, Result> =
   | start_step(task: Size, step: Step)
   | start_child(task: Size, step: Step)
@@ -98,12 +99,13 @@ pub type Decision<Step, Result> =
   | wake(Waker)
   | version(change: Text, number: Size)
   | finish(Outcome<Result>)
-  | terminate(reason: Text)  // The host decides this one, and then the run is never replayed.
+  | terminate(reason: Text)  // The host makes this one, and then the run is never replayed.
 
+// The methods below encode just the user's values. Generic code that encodes a whole Decision
+// leaves guards in json unproved, and then a program can't add the package cleanly.
 pub Decision<Step: Json, Result: Json> is Json
 
-// These two encode just the user's values. Generic code that encodes a whole Decision leaves guards
-// in json unproved, and then a program can't add the package cleanly.
+// Whether a replay takes the two for the same decision.
 internal fn Decision.matches<Step: Equal + Json, Result: Equal + Json>(
   self,
   other: Decision<Step, Result>,

@@ -45,7 +45,7 @@ internal type History<Step: Owned + Copy, Result: Owned + Copy, Signal: Owned + 
   unread: SortedMap<Size, ()> = SortedMap(),
   cancel_request: Size? = none,
   internal readonly open_wait: Wait? = none,
-  internal readonly finished: Size? = none,  // Where it finished by itself, or was terminated.
+  internal readonly ended: Size? = none,  // Where the run finished by itself, or was terminated.
 }
   claim @events.size >= 1
   claim every position, event in @events { event.position == position }
@@ -66,9 +66,9 @@ internal type History<Step: Owned + Copy, Result: Owned + Copy, Signal: Owned + 
     if event.fact is :received(:ended(key, _)) { key.run == @id }
   }
 
-  // A run decides nothing once it has finished, and it's waiting if its last decision was to wait.
-  claim if @finished is some(position) { has_no_decision(@events, position + 1, @events.size) }
-  claim @finished is none or @open_wait is none
+  // A run decides nothing once it has ended, and it's waiting if its last decision was to wait.
+  claim if @ended is some(position) { has_no_decision(@events, position + 1, @events.size) }
+  claim @ended is none or @open_wait is none
   claim @open_wait == wait_at_end(@events)
   claim every position, event in @events {
     if event.fact is :decided(:wait(wait))
@@ -103,7 +103,7 @@ internal type History<Step: Owned + Copy, Result: Owned + Copy, Signal: Owned + 
       :decided(:cancel_task(task)) => task < @tasks.size and @tasks[task].canceled == position
       :received(:ended(key, _)) => key.task < @tasks.size and @tasks[key.task].ended == position
       :received(:cancel) => @cancel_request == position
-      :decided(:finish(_) | :terminate(_)) => @finished == position
+      :decided(:finish(_) | :terminate(_)) => @ended == position
       else => true
     }
   }
@@ -131,7 +131,7 @@ internal type History<Step: Owned + Copy, Result: Owned + Copy, Signal: Owned + 
     }
   }
 
-  claim if @finished is some(position) {
+  claim if @ended is some(position) {
     position < @events.size and @events[position].fact is :decided(:finish(_) | :terminate(_))
   }
 
@@ -220,8 +220,8 @@ internal fn History.load(stored: [Event<Step, Result, Signal>]) -> History<Step,
 // Adds a new event. If the clock has gone back, the event gets the time of the one before it.
 internal fn History.record(edit self, take fact: Fact<Step, Result, Signal>, now: Moment)
     fails Flaw {
-  // Nothing stands in the way of terminating an unfinished run.
-  claim if old @finished is none and (old fact) is :decided(:terminate(_)) { succeeds }
+  // Nothing stands in the way of terminating a run that hasn't ended.
+  claim if old @ended is none and (old fact) is :decided(:terminate(_)) { succeeds }
 
   @append(Event { position: @events.size, at: max(now, @latest_time()), fact })
 }
@@ -255,7 +255,7 @@ fn History.append(edit self, take event: Event<Step, Result, Signal>) fails Flaw
     :decided(:version(_, _)) => {}
     :decided(:finish(_) | :terminate(_)) => {
       @open_wait = none
-      @finished = position
+      @ended = position
     }
   }
 
@@ -276,8 +276,8 @@ fn History.check_input(self, input: Input<Step, Result, Signal>) fails Flaw {
 }
 
 fn History.check_decision(self, decision: Decision<Step, Result>, at: Moment) fails Flaw {
-  // A run that has finished can do nothing, and one that's waiting can only wake or be terminated.
-  if @finished is not none { fail :impossible }
+  // A run that has ended can do nothing, and one that's waiting can only wake or be terminated.
+  if @ended is not none { fail :impossible }
   if @open_wait is not none and decision is not :wake(_) | :terminate(_) { fail :impossible }
 
   match decision {
@@ -498,7 +498,7 @@ internal fn History.task_outcome(self, task: Size) -> Outcome<Result>? {
 
 // How the run ended, if it has.
 internal fn History.outcome(self) -> Outcome<Result>? {
-  match @events[try @finished].fact {
+  match @events[try @ended].fact {
     :decided(:finish(outcome)) => outcome
     :decided(:terminate(reason)) => :failed(reason)
     else => never
@@ -506,5 +506,5 @@ internal fn History.outcome(self) -> Outcome<Result>? {
 }
 
 internal fn History.is_terminated(self) -> Bool {
-  @finished is some(position) and @events[position].fact is :decided(:terminate(_))
+  @ended is some(position) and @events[position].fact is :decided(:terminate(_))
 }

@@ -38,7 +38,7 @@ internal spec fn have_all_ended<Step, Result, Signal>(
   }
 }
 
-// What the run finished with, or none if it hasn't.
+// What the run ended with, or none if it hasn't.
 internal spec fn is_outcome<Step, Result, Signal>(
   outcome: Outcome<Result>?,
   events: [Event<Step, Result, Signal>],

@@ -13,7 +13,7 @@ internal fn replay<Step: Owned + Copy + Equal + Json, Result: Owned + Copy + Equ
   ) -> Result fails Suspended | Canceled | Failed | E uses nothing,
 ) -> History<Step, Result, Signal> fails Mismatch<Step, Result> | BadDecision<Step, Result> | E {
   // A run is never left with nothing to wait for.
-  claim if succeeds { result.finished is not none or result.open_wait is not none }
+  claim if succeeds { result.ended is not none or result.open_wait is not none }
 
   // No code can change a terminated run, or make its turn fail.
   claim if (old history).is_terminated() { succeeds and identical(result, old history) }
@@ -68,14 +68,14 @@ fn check_readable<Step: Owned + Copy + Equal + Json, Result: Owned + Copy + Equa
 
 fn Flow.finish(edit self, take outcome: Outcome<Result>) {
   claim @follows(old self)
-  claim @is_suspended or (@history.finished is some(position) and position < @cursor)
+  claim @is_suspended or (@history.ended is some(position) and position < @cursor)
 
   @decide(:finish(outcome)) catch Suspended(_) {}  // There's nothing left to stop.
 }
 
 // This is the only way that a history leaves a Flow.
 fn Flow.close(take self) -> History<Step, Result, Signal> fails Mismatch<Step, Result> {
-  proved require @is_suspended or (@history.finished is some(position) and position < @cursor)
+  proved require @is_suspended or (@history.ended is some(position) and position < @cursor)
 
   // Either the mismatch is reported, or the code has made every recorded decision again.
   claim match @mismatch {
