@@ -204,6 +204,8 @@ fn Turn.of<Step: Owned + Copy, Result: Owned + Copy, Signal: Owned + Copy>(
   stored_count: Size,
   take needed: List<Command<Step, Result, Signal>>,
 ) -> Turn<Step, Result, Signal> {
+  claim result.describes(run.events, stored_count) and identical(result.commands, old needed)
+
   Turn {
     events: copy run.events[stored_count..],
     commands: needed,
