@@ -66,6 +66,7 @@ fn Flow.next_waker(edit self, listener: Listener, accepts: fn(Signal) -> Bool = 
   }
 
   @decide(:wait(listener.wait))
+  spec waited = @cursor - 1
   if @next_decision() is none {
     first = @history.waker_for(listener, accepts, @clock) else @suspend()
     @record(:wake(first))
@@ -73,6 +74,13 @@ fn Flow.next_waker(edit self, listener: Listener, accepts: fn(Signal) -> Bool = 
 
   event = @history.events[@cursor]
   :decided(:wake(waker)) = event.fact else never  // A history has nothing else after a wait.
+
+  // The history only lets a wake follow a wait that it fits.
+  prove fits_wait(waker, listener.wait, event.at) by {
+    prove @history.events[waited].fact is :decided(:wait(recorded)) and recorded == listener.wait
+    prove waited < @cursor and has_no_decision(@history.events, waited + 1, @cursor)
+  }
+
   if waker is :signal(position) and not accepts(@history.signal_at(position).1) {
     @depart(@cursor, :refused_signal)
   }
