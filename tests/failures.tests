@@ -1,9 +1,9 @@
 // Tasks that fail, and workflows that give up.
 
 import durable { BadInput, Canceled, Failed, Key }
-import ./helpers { Flow, Input, Mismatch, Run, done, failed, hour, key, start, stopped }
+import ./helpers { Flow, Input, Mismatch, Run, done, failed, hour, key, one_step, start, stopped }
 
-fn charge(edit flow: Flow, _cake: Text) -> Text { flow.step("charge") }
+const charge = one_step("charge")
 
 test "a failure that isn't caught ends the run, and a later result is ignored" {
   var run = Run {}

@@ -5,9 +5,8 @@
 import durable { Key, Outcome }
 import random
 import ./generated { Line, ending_of, interpret }
-import ./helpers { Event, Flow, Input, Turn, start }
+import ./helpers { Command, Event, Flow, Input, Turn, start }
 
-type Command = durable.Command<Text, Text, Text>
 type Part = List<Line> where it.size <= 5
 type Generations = [Part; 3]
 

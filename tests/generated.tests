@@ -2,7 +2,7 @@
 // history that share no code with the package. Other files have the tests that use these.
 
 import durable { Canceled, Failed, Suspended, Task }
-import ./helpers { Event, Flow, Input, Run, done, failed, key, start, stopped }
+import ./helpers { Command, Event, Flow, Input, Run, done, failed, key, start, stopped }
 
 pub type Workflow =
   pure fn(edit Flow, Text) -> Text fails Suspended | Canceled | Failed uses nothing
@@ -138,7 +138,7 @@ pub fn open_tasks(history: [Event]) -> List<Size> {
 }
 
 // The command for each open task, as a host that had lost them all would need.
-pub fn task_commands(history: [Event]) -> List<durable.Command<Text, Text, Text>> {
+pub fn task_commands(history: [Event]) -> List<Command> {
   history.filter_map(event => {
     :decided(:start_step(task, step) | :start_child(task, step)) = event.fact else return none
     if has_ended(history, task) { return none }

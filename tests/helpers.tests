@@ -5,13 +5,19 @@ import json
 
 pub type Flow = durable.Flow<Text, Text, Text>
 pub type Input = durable.Input<Text, Text, Text>
+pub type Command = durable.Command<Text, Text, Text>
 pub type Event = durable.Event<Text, Text, Text>
 pub type Mismatch = durable.Mismatch<Text, Text>
 pub type Turn = durable.Turn<Text, Text, Text>
 
 pub data Run { history: List<Event> = [], now: Moment = Moment.epoch() }
 
-// Advances the run, and stores its events by way of JSON, as a host would.
+// Stores the turn's events by way of JSON, as a host would.
+fn Run.store(edit self, take turn: Turn) -> Turn {
+  @history.append(json.decode<List<Event>>(json.encode(turn.events)))
+  turn
+}
+
 pub fn Run.give<E>(
   edit self,
   inputs: [Input],
@@ -20,9 +26,7 @@ pub fn Run.give<E>(
     Text,
   ) -> Text fails durable.Suspended | durable.Canceled | durable.Failed | E uses nothing,
 ) -> ignorable Turn {
-  turn = durable.advance(@history, inputs, @now, workflow)
-  @history.append(json.decode<List<Event>>(json.encode(turn.events)))
-  turn
+  @store(durable.advance(@history, inputs, @now, workflow))
 }
 
 pub fn Run.resume<E>(
@@ -32,22 +36,25 @@ pub fn Run.resume<E>(
     Text,
   ) -> Text fails durable.Suspended | durable.Canceled | durable.Failed | E uses nothing,
 ) -> ignorable Turn {
-  turn = durable.resume(@history, @now, workflow)
-  @history.append(json.decode<List<Event>>(json.encode(turn.events)))
-  turn
+  @store(durable.resume(@history, @now, workflow))
 }
 
 pub fn Run.keep(edit self, inputs: [Input]) -> ignorable Turn {
-  turn = durable.keep(@history, inputs, @now)
-  @history.append(json.decode<List<Event>>(json.encode(turn.events)))
-  turn
+  @store(durable.keep(@history, inputs, @now))
 }
 
 pub fn Run.terminate(edit self, reason: Str) -> ignorable Turn {
-  turn = durable.terminate(@history, reason, @now)
-  @history.append(json.decode<List<Event>>(json.encode(turn.events)))
-  turn
+  @store(durable.terminate(@history, reason, @now))
 }
+
+// A workflow that's a value, so a function can return it or a constant can name it.
+pub type StoredWorkflow =
+  fn(edit Flow, Text) -> Text fails durable.Suspended | durable.Canceled | durable.Failed
+
+// The workflow that runs just this step, and ends with its result.
+pub fn one_step(step: Text) -> StoredWorkflow { run_step(_, _, step) }
+
+fn run_step(edit flow: Flow, _cake: Text, step: Text) -> Text { flow.step(step) }
 
 pub fn start() -> Input { :start("run", "cake") }
 pub fn key(task: Size) -> durable.Key { durable.Key { run: "run", task } }

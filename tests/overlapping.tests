@@ -3,9 +3,8 @@
 import durable
 import random
 import ./generated { Lines, Workflow, interpret, open_tasks }
-import ./helpers { Event, Flow, Input, Turn, key, signal, start }
+import ./helpers { Command, Event, Input, Turn, key, one_step, signal, start }
 
-type Command = durable.Command<Text, Text, Text>
 type Call = advance(List<Input>) | keep(List<Input>) | resume | terminate
 
 // The calls that a host has yet to make, and the part of the first one's turn that isn't stored.
@@ -59,7 +58,7 @@ fn Cluster.finish(edit self, index: Size, workflow: Workflow) {
   while not @hosts[index].calls.is_empty() { @work(index, workflow) }
 }
 
-fn charge(edit flow: Flow, _cake: Text) -> Text { flow.step("charge") }
+const charge = one_step("charge")
 
 test "a step is run although the host that stored it clashed later in that turn" {
   var cluster = Cluster { stores_whole_turns: false }

@@ -3,7 +3,7 @@
 import durable { Canceled, Failed }
 import sim
 import tasks
-import ./helpers { Flow, Input, Mismatch, Run, done, failed, hour, key, start, stopped }
+import ./helpers { Flow, Input, Mismatch, Run, done, failed, hour, key, one_step, start, stopped }
 
 fn at(hours: Int, minutes: Int) -> Moment { hour(hours) + minutes * 1m }
 
@@ -224,7 +224,7 @@ test "a run that has been canceled can retry in an uncancelable part" {
   expect run.give([], refund).commands == [:run_step(key(1), "refund")]
 }
 
-fn send_once(edit flow: Flow, _cake: Text) -> Text { flow.step("send") }
+const send_once = one_step("send")
 
 fn after_plain_step(endings: [Input]) -> Run {
   var run = Run { now: at(10, 0) }

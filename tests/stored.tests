@@ -2,7 +2,9 @@
 
 import durable { BadInput, Canceled, DamagedHistory, NotStarted }
 import json
-import ./helpers { Event, Flow, Mismatch, Run, done, failed, hour, key, signal, start, stopped }
+import ./helpers {
+  Event, Flow, Mismatch, Run, done, failed, hour, key, one_step, signal, start, stopped,
+}
 
 fn everything(edit flow: Flow, cake: Text) -> Text {
   _ = flow.version("icing")
@@ -58,7 +60,7 @@ const stored_failure = [
   `{"position":5,"at":"1970-01-01T00:00:00.000Z","fact":{"decided":{"finish":{"failed":"no eggs"}}}}`,
 ]
 
-fn mix(edit flow: Flow, _cake: Text) -> Text { flow.step("mix") }
+const mix = one_step("mix")
 
 test "a failure is written as it always was" {
   var run = Run {}

@@ -1,9 +1,9 @@
 // Ending a run without running its workflow.
 
 import durable { DamagedHistory, Failed, Key, NotStarted }
-import ./helpers { Flow, Input, Mismatch, Run, done, failed, hour, key, signal, start }
-
-type Command = durable.Command<Text, Text, Text>
+import ./helpers {
+  Command, Flow, Input, Mismatch, Run, done, failed, hour, key, one_step, signal, start,
+}
 
 data Bug {}
 
@@ -21,7 +21,7 @@ fn ship(edit flow: Flow, _job: Text) -> Text {
   flow.wait(booking)
 }
 
-fn other(edit flow: Flow, _job: Text) -> Text { flow.step("other") }
+const other = one_step("other")
 
 fn start_shipping() -> Input { :start_child(key(1), "ship") }
 fn booking() -> Key { Key { run: "run~1", task: 0 } }

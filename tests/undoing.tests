@@ -1,7 +1,7 @@
 // README.md's example of a child that undoes its own work.
 
 import durable { Canceled, Failed, Task }
-import ./helpers { Flow, Input }
+import ./helpers { Command, Flow, Input, Run }
 
 data Started { task: Task, undo: Text }
 
@@ -35,8 +35,6 @@ fn undo_all(edit flow: Flow, started: [Started]) {
   })
 }
 
-type Command = durable.Command<Text, Text, Text>
-
 const own_key = durable.Key { run: "parent", task: 0 }
 
 fn key(task: Size) -> durable.Key { durable.Key { run: own_key.id(), task } }
@@ -45,30 +43,25 @@ fn tell_parent(outcome: durable.Outcome<Text>) -> Command {
   :deliver("parent", [:ended(own_key, outcome)])
 }
 
-data Child { history: List<durable.Event<Text, Text, Text>> = [] }
-
-fn Child.give(edit self, inputs: [Input]) -> List<Command> {
-  turn = durable.advance(@history, inputs, Moment.epoch(), sell)
-  @history.extend(turn.events)
-  turn.commands
-}
-
-fn canceled_while_charging() -> Child {
-  var child = Child {}
-  expect child.give([:start_child(own_key, "kettle")]) == [:run_step(key(0), "charge")]
-  expect child.give([:start_child(own_key, "kettle"), :cancel]) == [:cancel_step(key(0), "charge")]
+fn canceled_while_charging() -> Run {
+  var child = Run {}
+  expect child.give([:start_child(own_key, "kettle")], sell).commands
+    == [:run_step(key(0), "charge")]
+  expect child.give([:start_child(own_key, "kettle"), :cancel], sell).commands
+    == [:cancel_step(key(0), "charge")]
   child
 }
 
 test "a charge that goes through is refunded before the parent hears of the cancel" {
   var child = canceled_while_charging()
-  expect child.give([:ended(key(0), :done("paid"))]) == [:run_step(key(1), "refund parent~0~0")]
-  expect child.give([:ended(key(1), :done("refunded"))]) == [tell_parent(:canceled)]
+  expect child.give([:ended(key(0), :done("paid"))], sell).commands
+    == [:run_step(key(1), "refund parent~0~0")]
+  expect child.give([:ended(key(1), :done("refunded"))], sell).commands == [tell_parent(:canceled)]
 }
 
 test "a charge that was stopped isn't refunded, and the parent hears at once" {
   var child = canceled_while_charging()
-  expect child.give([:ended(key(0), :canceled)]) == [tell_parent(:canceled)]
+  expect child.give([:ended(key(0), :canceled)], sell).commands == [tell_parent(:canceled)]
 }
 
 // What happens to the child next. A worker answers the oldest open step, and only stops one if it
@@ -97,7 +90,7 @@ fn expect_undone(works: [Work], told: durable.Outcome<Text>) {
 test "before its parent hears that it didn't finish, a child has undone all that it did" (
   rounds: Rounds,
 ) {
-  var child = Child {}, works = List<Work>()
+  var child = Run {}, works = List<Work>()
   var inputs: List<Input> = [:start_child(own_key, "kettle")]
   for round in rounds + List.filled(5, Round { moves: [:finish] }) {
     for move in round.moves {
@@ -115,7 +108,7 @@ test "before its parent hears that it didn't finish, a child has undone all that
       }
     }
 
-    for command in child.give(replace(edit inputs, [])) {
+    for command in child.give(replace(edit inputs, []), sell).commands {
       match command {
         :run_step(named, step) | :cancel_step(named, step) => {
           if named.task == works.size { works.push(Work { step }) }
@@ -135,6 +128,6 @@ const source: [u8] = embed "undoing.tests"
 
 test "README.md shows this very child" {
   start = source.find_bytes("data Started") else never
-  end = source.find_bytes("\ntype Command") else never
+  end = source.find_bytes("\nconst own_key") else never
   expect readme.contains(source[start..end])
 }
