@@ -1,7 +1,7 @@
 // Changes a generated workflow twice under a marker, as README.md says to, with a run in progress.
 
 import durable
-import ./generated { Actions, Line, Pick, Version, begin, follow, interpret, play_on }
+import ./generated { Actions, Line, Pick, Version, begin, follow, play_on, workflow_of }
 import ./helpers { Event, Flow, Mismatch, Run }
 
 type Part = List<Line> where it.size <= 3
@@ -44,11 +44,7 @@ fn resume(history: [Event], now: Moment, change: Change, code: Code) -> helpers.
 
 // Code that stops where the change is only departs from a history that goes further.
 fn has_passed(run: Run, change: Change) -> Bool {
-  _ = durable.resume(
-    run.history,
-    run.now,
-    (edit flow, _) => interpret(edit flow, change.before),
-  ) catch Mismatch(_) {
+  _ = durable.resume(run.history, run.now, workflow_of(change.before)) catch Mismatch(_) {
     return true
   }
 

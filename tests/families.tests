@@ -4,7 +4,7 @@
 
 import durable { Key, Outcome }
 import random
-import ./generated { Line, ending_of, interpret }
+import ./generated { Line, ending_of, outcome_of, workflow_of }
 import ./helpers { Command, Event, Flow, Input, Turn, start }
 
 type Part = List<Line> where it.size <= 5
@@ -13,7 +13,8 @@ type Generations = [Part; 3]
 // The result names the run, so it can't pass for another's.
 fn relative(edit flow: Flow, step: Str, generations: Generations) -> Text {
   lines = generations.get(flow.id().count("~")) else return flow.step(step)
-  "{flow.id()} saw {interpret(edit flow, lines)}"
+  workflow = workflow_of(lines)
+  "{flow.id()} saw {workflow(edit flow, step)}"
 }
 
 type World {
@@ -145,11 +146,6 @@ fn World.after_trouble(generations: Generations, seed: u32) -> World {
   world
 }
 
-fn reported_outcome(history: [Event], task: Size) -> Outcome<Text>? {
-  :received(:ended(_, outcome)) = (try ending_of(history, task)).fact else never
-  outcome
-}
-
 fn own_outcome(history: [Event]) -> Outcome<Text>? {
   for event in history {
     if event.fact is :decided(:finish(outcome)) { return outcome }
@@ -165,7 +161,7 @@ fn World.expect_children_in_step(self) {
       :decided(:start_child(task, step)) = event.fact else continue
       child = @history("{run}~{task}")
       expect child.first()?.fact == :received(:start_child(Key { run, task }, step))
-      expect reported_outcome(history, task) == own_outcome(child)
+      expect outcome_of(history, task) == own_outcome(child)
 
       is_unwanted = own_outcome(history) is not none
         or history.any(other => other.fact == :decided(:cancel_task(task)))
@@ -194,6 +190,6 @@ test "a whole family settles, and each run knows how its steps really ended" (
   world.expect_children_in_step()
   expect world.storage.keys().all(run => world.settled.has(run))
   for id, (key, _) in world.steps {
-    expect reported_outcome(world.history(key.run), key.task) == world.outcomes.get(id)
+    expect outcome_of(world.history(key.run), key.task) == world.outcomes.get(id)
   }
 }

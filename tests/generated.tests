@@ -1,8 +1,10 @@
 // Runs generated workflows on generated schedules, and judges each turn by plain searches of the
 // history that share no code with the package. Other files have the tests that use these.
 
-import durable { Canceled, Failed, Suspended, Task }
-import ./helpers { Command, Event, Flow, Input, Run, done, failed, key, start, stopped }
+import durable { Canceled, Failed, Outcome, Suspended, Task, Waker }
+import ./helpers {
+  Command, Event, Flow, Input, Run, StoredWorkflow, done, failed, key, start, stopped,
+}
 
 pub type Workflow =
   pure fn(edit Flow, Text) -> Text fails Suspended | Canceled | Failed uses nothing
@@ -37,8 +39,12 @@ pub type Lines = List<Line> where it.size <= 12
 // replay that sees anything else is a mismatch.
 pub data Memory { tasks: List<Task>, seen: Text = "" }
 
-// If it `is_traced`, a marker after each line says what that saw.
-pub fn interpret(edit flow: Flow, lines: [Line], is_traced: Bool = false) -> Text {
+// The workflow that follows these lines. If it `is_traced`, a marker after each says what that saw.
+pub fn workflow_of(lines: List<Line>, is_traced: Bool = false) -> StoredWorkflow {
+  interpret(_, _, lines, is_traced)
+}
+
+fn interpret(edit flow: Flow, _cake: Text, lines: List<Line>, is_traced: Bool) -> Text {
   var memory = begin(edit flow)
   follow(edit flow, edit memory, lines, is_traced)
   memory.seen
@@ -130,6 +136,15 @@ pub fn ending_of(history: [Event], task: Size) -> Event? {
   history.first_where(event => event.fact is :received(:ended(ended, _)) and ended.task == task)
 }
 
+pub fn outcome_of(history: [Event], task: Size) -> Outcome<Text>? {
+  :received(:ended(_, outcome)) = (try ending_of(history, task)).fact else never
+  outcome
+}
+
+pub fn wake_by(history: [Event], waker: Waker) -> Event? {
+  history.first_where(event => event.fact == :decided(:wake(waker)))
+}
+
 pub fn open_tasks(history: [Event]) -> List<Size> {
   history.filter_map(event => {
     :decided(:start_step(task, _) | :start_child(task, _)) = event.fact else return none
@@ -213,9 +228,9 @@ fn keep_inputs(edit run: Run, inputs: [Input]) {
   expect turn.is_settled == (turn.outcome is not none and open_tasks(run.history).is_empty())
 }
 
-pub fn play(lines: [Line], actions: [Action]) -> Run {
+pub fn play(lines: List<Line>, actions: [Action]) -> Run {
   var run = Run {}
-  play_on(edit run, actions, (edit flow, _) => interpret(edit flow, lines))
+  play_on(edit run, actions, workflow_of(lines))
   run
 }
 

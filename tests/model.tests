@@ -2,7 +2,7 @@
 
 import durable { BadInput }
 import ./generated {
-  Actions, Color, Hours, Line, Lines, Pick, interpret, open_tasks, play, take_turn, task_commands,
+  Actions, Color, Hours, Line, Lines, Pick, open_tasks, play, take_turn, task_commands, workflow_of,
 }
 import ./helpers { Input, done, failed, start, stopped }
 
@@ -15,7 +15,7 @@ test "from every point of a history, resuming makes the decisions that came next
     now = history[size].at
     next = history[size..]
     count = next.find_where(event => event.fact is :received(_) or event.at != now) else next.size
-    turn = durable.resume(history[..size], now, (edit flow, _) => interpret(edit flow, lines))
+    turn = durable.resume(history[..size], now, workflow_of(lines))
     expect turn.events.first_items(count) == next[..count]
   }
 }
@@ -24,14 +24,10 @@ test "every run settles once it's given all that it waits for" (lines: Lines, ac
   var run = play(lines, actions)
   for _ in 0..=2 * lines.size {
     run.now += 50h
-    take_turn(
-      edit run,
-      open_tasks(run.history).map(task => done(task, "")),
-      (edit flow, _) => interpret(edit flow, lines),
-    )
+    take_turn(edit run, open_tasks(run.history).map(task => done(task, "")), workflow_of(lines))
   }
 
-  turn = run.resume((edit flow, _) => interpret(edit flow, lines))
+  turn = run.resume(workflow_of(lines))
   expect turn.is_settled and turn.commands.is_empty()
 
   // Each signal was either seen once or handed back.
@@ -50,18 +46,10 @@ test "other code either retraces the history or is told where it first departs" 
 ) {
   run = play(lines, actions)
   other = lines.first_items(at) + [added] + lines[min(at, lines.size)..]
-  _ = durable.resume(
-    run.history,
-    run.now,
-    (edit flow, _) => interpret(edit flow, other),
-  ) catch helpers.Mismatch(mismatch) {
+  _ = durable.resume(run.history, run.now, workflow_of(other)) catch helpers.Mismatch(mismatch) {
     expect run.history[mismatch.position].fact == :decided(mismatch.recorded)
     expect mismatch.instead != :decided(mismatch.recorded)
-    expect durable.resume(
-      run.history[..mismatch.position],
-      run.now,
-      (edit flow, _) => interpret(edit flow, other),
-    ) succeeds
+    expect durable.resume(run.history[..mismatch.position], run.now, workflow_of(other)) succeeds
   }
 }
 
@@ -74,20 +62,10 @@ test "a history with a wrong event may be refused, but never causes a panic" (
 ) {
   var history = play(lines, actions).history
   history[Int(at) % history.size].fact = made_up else history[Int(from) % history.size].fact
-  turn = durable.resume(
-    history,
-    Moment.epoch(),
-    (edit flow, _) => interpret(edit flow, lines),
-  ) catch _ {
-    return
-  }
+  turn = durable.resume(history, Moment.epoch(), workflow_of(lines)) catch _ { return }
 
   // What's accepted has to go on being accepted.
-  expect durable.resume(
-    history + turn.events,
-    Moment.epoch(),
-    (edit flow, _) => interpret(edit flow, lines),
-  ) succeeds
+  expect durable.resume(history + turn.events, Moment.epoch(), workflow_of(lines)) succeeds
 }
 
 // An input that may be new, a repeat, or one that the run refuses.
@@ -126,10 +104,7 @@ test "keeping inputs and then advancing with none is the same as advancing with 
   direct.now += (hours - 1) * 1h
   var split = copy direct
   inputs = offers.map(offer => offer.input())
-  whole = direct.give(
-    inputs,
-    (edit flow, _) => interpret(edit flow, lines),
-  ) catch BadInput(refusal) {
+  whole = direct.give(inputs, workflow_of(lines)) catch BadInput(refusal) {
     _ = split.keep(inputs) catch BadInput(same) {
       expect same == refusal
       return
@@ -140,7 +115,7 @@ test "keeping inputs and then advancing with none is the same as advancing with 
 
   kept = split.keep(inputs)
   expect kept.events == whole.events.filter(event => event.fact is :received(_))
-  rest = split.give([], (edit flow, _) => interpret(edit flow, lines))
+  rest = split.give([], workflow_of(lines))
   expect whole == helpers.Turn {
     ..rest,
     events: kept.events + rest.events,

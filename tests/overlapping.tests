@@ -2,7 +2,7 @@
 
 import durable
 import random
-import ./generated { Lines, Workflow, interpret, open_tasks }
+import ./generated { Lines, Workflow, open_tasks, workflow_of }
 import ./helpers { Command, Event, Input, Turn, key, one_step, signal, start }
 
 type Call = advance(List<Input>) | keep(List<Input>) | resume | terminate
@@ -128,7 +128,5 @@ test "however the hosts' writes overlap, they're given every command that's need
 ) {
   var cluster = Cluster { stores_whole_turns }, rng = random.new(seed)
   first: Input = if is_child { :start_child(key(0), "cake") } else { start() }
-  for _ in 0..6 {
-    cluster.overlap(edit rng, first, (edit flow, _) => interpret(edit flow, lines))
-  }
+  for _ in 0..6 { cluster.overlap(edit rng, first, workflow_of(lines)) }
 }

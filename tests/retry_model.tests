@@ -1,7 +1,7 @@
 // Runs one `retry` on generated schedules, with crashes, and judges it by its history alone.
 
-import durable { Canceled, Failed, Outcome, Waker }
-import ./generated { Action, Pick, Tries, ending_of, play_on }
+import durable { Canceled, Failed }
+import ./generated { Action, Pick, Tries, outcome_of, play_on, wake_by }
 import ./helpers { Event, Flow, Run }
 
 type Pause = Int where -1 <= it <= 2  // In hours.
@@ -38,15 +38,6 @@ fn play_rounds(plan: Plan, rounds: [Round]) -> Run {
 
 fn starts(history: [Event]) -> List<Event> {
   history.filter(event => event.fact is :decided(:start_step(_, _)))
-}
-
-fn wake_by(history: [Event], waker: Waker) -> Event? {
-  history.first_where(event => event.fact == :decided(:wake(waker)))
-}
-
-fn outcome_of(history: [Event], task: Size) -> Outcome<Text>? {
-  :received(:ended(_, outcome)) = (try ending_of(history, task)).fact else never
-  outcome
 }
 
 fn end_of_pause(history: [Event], task: Size, plan: Plan) -> Moment {

@@ -3,7 +3,9 @@
 // accepts, so these workflows are traced, and each wait is matched with the line that made it.
 
 import durable { Wait, Waker }
-import ./generated { Actions, Color, Line, Lines, ending_of, interpret, play_on }
+import ./generated {
+  Actions, Color, Line, Lines, ending_of, outcome_of, play_on, wake_by, workflow_of,
+}
 import ./helpers { Event, Run }
 
 // The events of one line. `end` is the position of its trace, which is none if it's still waiting.
@@ -34,13 +36,9 @@ fn wanted_color(line: Line) -> Color? {
   }
 }
 
-fn has_woken(history: [Event], waker: Waker) -> Bool {
-  history.any(event => event.fact == :decided(:wake(waker)))
-}
-
 // Whether a cancel has stopped this line, which can then only wait for its tasks to end.
 fn is_stopped(line: Line, known: [Event]) -> Bool {
-  has_woken(known, :cancel) and not is_uncancelable(line)
+  wake_by(known, :cancel) is not none and not is_uncancelable(line)
 }
 
 // How the event would end the wait, if it came first.
@@ -49,7 +47,10 @@ fn contender(event: Event, wait: Wait, line: Line, known: [Event]) -> Waker? {
     :received(:ended(key, _)) if wait.tasks.has(key.task) => :task(key.task)
     :received(:signal(_, text)) => {
       color = try wanted_color(line)
-      if is_stopped(line, known) or has_woken(known, :signal(event.position)) { return none }
+      if is_stopped(line, known) or wake_by(known, :signal(event.position)) is not none {
+        return none
+      }
+
       if text.starts_with(color.name) { :signal(event.position) } else { none }
     }
     :received(:cancel) if not is_uncancelable(line) and not is_stopped(line, known) => :cancel
@@ -68,9 +69,9 @@ fn rightful_winner(wait: Wait, line: Line, known: [Event], now: Moment) -> Waker
   if wait.deadline is some(due) and due <= now { :deadline } else { none }
 }
 
-fn traced_run(lines: [Line], actions: Actions) -> Run {
+fn traced_run(lines: List<Line>, actions: Actions) -> Run {
   var run = Run {}
-  play_on(edit run, actions, (edit flow, _) => interpret(edit flow, lines, is_traced: true))
+  play_on(edit run, actions, workflow_of(lines, is_traced: true))
   run
 }
 
@@ -92,22 +93,20 @@ test "a wait goes to the first task, accepted signal or cancel that came in time
   }
 }
 
-fn outcome_of(known: [Event], task: Size) -> durable.Outcome<Text> {
-  ending = ending_of(known, task) else panic("a line went on before task {task} had ended")
-  :received(:ended(_, outcome)) = ending.fact else never
-  outcome
+fn known_outcome(known: [Event], task: Size) -> durable.Outcome<Text> {
+  outcome_of(known, task) else panic("a line went on before task {task} had ended")
 }
 
-fn task_news(known: [Event], task: Size) -> Text { "run~{task} {outcome_of(known, task)}" }
+fn task_news(known: [Event], task: Size) -> Text { "run~{task} {known_outcome(known, task)}" }
 
 // What waiting for the results of these tasks should give.
 fn results_news(known: [Event], tasks: [Size]) -> Text {
   for task in tasks {
-    if outcome_of(known, task) is :failed(reason) { return "run~{task} raised {reason}" }
+    if known_outcome(known, task) is :failed(reason) { return "run~{task} raised {reason}" }
   }
 
   results =
-    tasks.filter_map(task => if outcome_of(known, task) is :done(text) { text } else { none })
+    tasks.filter_map(task => if known_outcome(known, task) is :done(text) { text } else { none })
   if results.size == tasks.size { results.join("+") } else { "canceled" }
 }
 
@@ -125,15 +124,15 @@ fn rightful_news(span: Span, known: [Event]) -> Text? {
   match line {
     :step | :undo => results_news(known, [awaited[0]])
     :retry(_, _) => {
-      task = awaited.last_where(task => outcome_of(known, task) is not :canceled) else awaited[0]
+      task = awaited.last_where(task => known_outcome(known, task) is not :canceled) else awaited[0]
       results_news(known, [task])
     }
     :all(_, _) => results_news(known, [awaited[0], awaited[awaited.size - 1]])
     :settle(_, _) => "{task_news(known, awaited[0])}, {task_news(known, awaited[awaited.size - 1])}"
     :race(_, _, _, _) if is_stopped(span.line, known) => {
       in_order = awaited.sorted_by(task => ending_of(known, task)?.position else never)
-      first = in_order.first_where(task => outcome_of(known, task) is :done(_))
-        else in_order.first_where(task => outcome_of(known, task) is :failed(_))
+      first = in_order.first_where(task => known_outcome(known, task) is :done(_))
+        else in_order.first_where(task => known_outcome(known, task) is :failed(_))
         else return "canceled"
       task_news(known, first)
     }
