@@ -196,3 +196,12 @@ test "a booking that fails isn't tried again, since it may have gone through" {
   turn = durable.advance(history, [failure], Moment.epoch(), workflow)
   expect turn.outcome == :failed("timeout") and turn.commands.is_empty()
 }
+
+test "a charge that's reported as failed ends the order, and isn't refunded" {
+  order = Order { item: "kettle", cents: 2500 }
+  inputs: List<Input> = [:start("run", :fulfil(order)), :signal("click", :confirmed)]
+  history = durable.advance([], inputs, Moment.epoch(), workflow).events
+  failure: Input = :ended(durable.Key { run: "run", task: 0 }, :failed("timeout"))
+  turn = durable.advance(history, [failure], Moment.epoch(), workflow)
+  expect turn.outcome == :failed("timeout") and turn.commands.is_empty()
+}
