@@ -31,21 +31,30 @@ fn Host.advance(self, run: Str, inputs: [Input]) -> Turn {
 }
 
 fn Host.give(edit self, run: Str, inputs: [Input]) {
-  @see_through(run, inputs, @advance(run, inputs))
+  @commit_or_retry(run, inputs, @advance(run, inputs))
 }
 
-// Stores the turn that the inputs led to, even if other hosts are writing to the run.
-fn Host.see_through(edit self, run: Str, inputs: [Input], turn: Turn) {
-  if @commit(run, turn) { return }
-  while not @commit(run, @advance(run, inputs)) {}
+// Commits the turn that the inputs led to. After a clash with another host, it advances with them
+// again, until a turn is stored whole.
+fn Host.commit_or_retry(edit self, run: Str, inputs: [Input], take first: Turn) {
+  var turn = first, has_clashed = false
+  while not @commit(run, turn) {
+    has_clashed = true
+    turn = @advance(run, inputs)
+  }
+
+  @print_if_done(run, turn)
 
   // The rows that went in before a clash may call for commands that `advance` won't give again.
   // Storage that appends a whole turn or nothing can do without this.
-  @resume(run)
+  if has_clashed { @resume(run) }
 }
 
 fn Host.resume(edit self, run: Str) {
-  while not @commit(run, durable.resume(@load(run), @now, workflow)) {}
+  loop {
+    turn = durable.resume(@load(run), @now, workflow)
+    if @commit(run, turn) { return @print_if_done(run, turn) }
+  }
 }
 
 // Inserts the events in order, and only then queues the commands. At the first row that another
@@ -59,11 +68,13 @@ fn Host.commit(edit self, run: Str, turn: Turn) -> Bool {
   }
 
   for command in turn.commands { @queue.push_back((run, command)) }
+  true
+}
+
+fn Host.print_if_done(self, run: Str, turn: Turn) {
   if turn.outcome is some(:done(result)) and not turn.events.is_empty() {
     @say("{run} is done: {result}")
   }
-
-  true
 }
 
 fn Host.restart(edit self) {

@@ -35,7 +35,7 @@ test "a card is charged although another host writes in the middle of that turn"
 
   // The other host shares the storage, and here the queue too.
   host.give("order", [:signal("second click", :confirmed)])
-  host.see_through("order", inputs, Turn { ..turn, events: rest })
+  host.commit_or_retry("order", inputs, Turn { ..turn, events: rest })
   with Console = FakeStdout.new() { host.work() }
   expect host.services.effects == [:charge(2500), :book_courier("kettle")]
 }
