@@ -1,4 +1,5 @@
-// Changes a generated workflow twice under a marker, as README.md says to, with a run in progress.
+// Changes a generated workflow twice under a marker, as docs/changes.md says to, with a run in
+// progress.
 
 import durable
 import ./generated { Actions, Line, Pick, Version, begin, follow, play_on, workflow_of }

@@ -1,4 +1,4 @@
-// Several hosts that write to one run at the same time, each doing as "Writing a host" says.
+// Several hosts that write to one run at the same time, as README.md and docs/hosts.md say to.
 
 import durable
 import random

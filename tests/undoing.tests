@@ -1,4 +1,4 @@
-// README.md's example of a child that undoes its own work.
+// The example in docs/workflows.md of a child that undoes its own work.
 
 import durable { Canceled, Failed, Task }
 import ./helpers { Command, Flow, Input, Run }
@@ -123,11 +123,11 @@ test "before its parent hears that it didn't finish, a child has undone all that
   panic("the parent never heard")
 }
 
-const readme: [u8] = embed "../README.md"
+const page: [u8] = embed "../docs/workflows.md"
 const source: [u8] = embed "undoing.tests"
 
-test "README.md shows this very child" {
+test "docs/workflows.md shows this very child" {
   start = source.find_bytes("data Started") else never
   end = source.find_bytes("\nconst own_key") else never
-  expect readme.contains(source[start..end])
+  expect page.contains(source[start..end])
 }

@@ -140,7 +140,7 @@ test "inputs and commands are written without versions" {
 
 data Unsaved is Json { event: Event<Order> }
 
-test "a value with no version counts as the first, unless its event is rewritten as README.md says" {
+test "a value with no version counts as the first, unless its event is rewritten as docs/changes.md says" {
   row = `{"position":0,"at":"1970-01-01T10:00:00.000Z","fact":{"received":{"start":["run",{"fulfil":{"price":2500}}]}}}`
   expect json.decode<Event<Order>>(row).fact
     == :received(:start("run", :fulfil(Order { price: 250_000 })))
