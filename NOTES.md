@@ -8,7 +8,7 @@
 2. A task whose result or failure is recorded, by `advance` or `keep`, is never issued again,
    whatever the code does.
 3. No work is lost. After a crash, a step with no recorded ending is issued again. Hosts that follow
-   README.md are given every command that's needed, however their writes overlap.
+   README.md and docs/hosts.md are given every command that's needed, however their writes overlap.
 4. A step is the same each time that it's handed out, and so is a run's outcome. The step always has
    the same key, and no other step has that key.
 5. Code that departs from the history is told of the first mismatch, and stores and issues nothing.
@@ -32,19 +32,12 @@
     crash keeps its parent from hearing.
 
 ## Other rules
-- An input arrives at the `now` of the call that gives it.
 - Something that arrives exactly at a deadline wins, unless an earlier call at that same time has
   already given the wait to the deadline.
-- If the host's clock goes back, a run's time stands still until the clock has caught up.
-- After a sleep, `flow.now` is when the run really woke, which may be after the deadline.
-- Where `retry` raises a failure in place of `Canceled`, the history gets a version marker named
-  "durable: retry raises its latest failure". A workflow mustn't use that name for one of its own.
-- A step that ran twice keeps its first ending, whether that's a result or a failure, and so does a
-  signal's id its first signal.
-- A result or a failure for a task that was reported as canceled is refused, since nobody would undo
-  it.
+- `retry`'s marker is named "durable: retry raises its latest failure". A workflow mustn't use that
+  name for one of its own.
+- If two signals have the same id, the first one stands.
 - A host can't put `~` in a run's id. A child's id is its key, such as `order-7~2`.
-- Inputs that come after a run has finished are still recorded.
 - Every wait is recorded with its tasks and its deadline, so changing either is a mismatch. A test
   for signals is only a mismatch if it refuses a signal that the run took.
 - Asking for a change's `version` after retiring it begins a new change under that name. If there's

@@ -94,7 +94,7 @@ A workflow does its work by the calls below, and can pass `edit flow` to functio
 [docs/workflows.md](docs/workflows.md) has the full rules for values, tasks, canceling, undoing and retrying.
 
 ## Writing a host
-Call `advance(history, inputs, now, workflow)` whenever something happens to a run. The inputs are `:start(id, step)`, `:ended(key, outcome)`, `:signal(id, signal)` and `:cancel`, and repeating one is harmless. A task keeps its first ending, so a result that comes after a failure is ignored.
+Call `advance(history, inputs, now, workflow)` whenever something happens to a run. The inputs are `:start(id, step)`, `:ended(key, outcome)`, `:signal(id, signal)` and `:cancel`, and repeating one is harmless. A task keeps its first ending, so a result that comes after a failure is ignored. But if the task was reported as canceled, a later result or failure is refused, since nobody would undo it.
 
 1. **Append `turn.events` to the history,** but only if nobody else has appended since you loaded it. A primary key of the run and `event.position` detects such a clash. Write the whole turn or nothing, as in one transaction, or else follow [the rules for storage that can't](docs/hosts.md#storing-a-row-at-a-time). After a clash, drop the turn, load the history again and repeat the same call, until its turn is stored.
 2. **Carry out `turn.commands`,** once the whole turn is stored.
