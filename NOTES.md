@@ -43,8 +43,7 @@
 - Asking for a change's `version` after retiring it begins a new change under that name. If there's
   no decision between the two calls, new runs get the retired marker too, so the call has to stay.
 - Two steps or results match if they're equal or have the same JSON, so a NaN matches itself.
-- A workflow's bug goes to the host even in the middle of a replay, and doesn't end the run. Giving
-  up there is a mismatch.
+- In the middle of a replay, a workflow's bug still goes to the host, but giving up is a mismatch.
 - A parent can't tell a child that was terminated from one that gave up, except by the reason.
 - A `receive`, `select` or `race` that's being decided looks through the unread signals, even if it
   has no test. Replaying it doesn't. Deciding 20,000 in one call, past 20,000 signals, takes a second.

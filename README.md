@@ -111,7 +111,7 @@ The turn of a run that has ended has an `outcome`, and hands back its `unread_si
 
 **Storage.** Events, inputs and commands are all `Json`. Storage has to keep the order of an object's keys, which Postgres's `jsonb` doesn't, or unchanged code can get a `Mismatch`.
 
-**Time.** Never pass a `now` that's in the future, such as an unchecked time from a sender. A run's time can't go back. So once an event is stored with a wrong time, every deadline before it goes off early, and later timers are held up until that time really comes.
+**Time.** Never pass a `now` that's in the future, such as an unchecked time from a sender. A run's time can't go back, and stands still while the host's clock is behind it. So once an event is stored with a wrong time, every deadline before it goes off early, and later timers are held up until that time really comes.
 
 **Outages.** If inputs were queued while the host was down, [record them by `keep`](docs/hosts.md#keeping-inputs-without-running-the-workflow) before you resume. One `keep` for each queued input takes time in the square of the queue, since each goes through the whole history.
 
