@@ -10,7 +10,6 @@ internal type WaitKind =
 // What a wait listens for, of which a history only records the Wait. A test for signals is a
 // closure, which no record can hold, so that's passed beside this.
 internal data Listener { kind: WaitKind, wait: Wait, hears_cancel: Bool }
-  where kind is not :sleep or wait.tasks.is_empty()
 
 // An event that could end a wait.
 internal data Arrival { position: Size, at: Moment, waker: Waker }

@@ -30,6 +30,9 @@ fn Flow.wait_for_ending(edit self, take tasks: List<Size>) -> Waker fails Suspen
 // Every wait comes here. What woke it is recorded, so a replay doesn't choose again.
 fn Flow.next_waker(edit self, listener: Listener, accepts: fn(Signal) -> Bool = no_signal) -> Waker
     fails Suspended {
+  // A sleep ignores when things arrived, so it mustn't have tasks that could come too late.
+  proved require listener.kind is not :sleep or listener.wait.tasks.is_empty()
+
   claim @follows(old self) and fails == @is_suspended
   claim identical(@versions, old @versions)
 
